@@ -1,0 +1,15 @@
+# Notes
+
+## Open questions about the spec
+- **How long is a train ride?** The spec doesn't say. We take it as 20 minutes, and also offer 10 and 40.
+- **What is "the key"?** We read it as the answer key, a second picture with the digits filled in, and not as a legend on the puzzle. So the puzzle itself shows only totals.
+- **Which symmetry?** A crossword's: the pattern is the same after a half turn. The top row and left column only hold totals, and aren't part of the pattern.
+
+## Rules that must always hold
+1. A printed puzzle has exactly one filling, and it's the one in the key.
+2. Every run adds up to its total, in digits from 1 to 9, and repeats no digit.
+3. The white cells are connected, and no run is a single cell.
+4. The pattern of blocks is symmetric.
+5. The puzzle shows each run's total in the corner before that run, and gives away no digit.
+6. The place that the key marks can be filled in at once, from its two totals alone.
+7. A puzzle lasts about one ride, and I never have to guess.
