@@ -1,0 +1,86 @@
+// Sets of digits, as a solver would pencil them into a cell.
+
+// A white cell holds 1 to 9, and 0 stands for a block.
+pub type Digit = Int where 0 <= it <= 9
+
+pub type Digits { bits: u16 } where bits < 1 << 10
+
+Digits is Equal
+
+pub fn Digits.has(self, digit: Digit) -> Bool { (@bits >> digit) & 1 == 1 }
+
+pub fn Digits.empty() -> Digits {
+  claim every digit: Digit { not result.has(digit) }
+
+  Digits { bits: 0 }
+}
+
+pub fn Digits.one_to_nine() -> Digits {
+  claim every digit: Digit { result.has(digit) == (digit != 0) }
+
+  Digits { bits: 0b11_1111_1110 }
+}
+
+pub fn Digits.only(chosen: Digit) -> Digits {
+  claim every digit: Digit { result.has(digit) == (digit == chosen) }
+
+  Digits { bits: u16(1) << chosen }
+}
+
+pub fn Digits.union(self, other: Digits) -> Digits {
+  claim every digit: Digit { result.has(digit) == (@has(digit) or other.has(digit)) }
+
+  Digits { bits: @bits | other.bits }
+}
+
+pub fn Digits.intersection(self, other: Digits) -> Digits {
+  claim every digit: Digit { result.has(digit) == (@has(digit) and other.has(digit)) }
+
+  Digits { bits: @bits & other.bits }
+}
+
+pub fn Digits.difference(self, other: Digits) -> Digits {
+  claim every digit: Digit { result.has(digit) == (@has(digit) and not other.has(digit)) }
+
+  Digits { bits: @bits & ~other.bits }
+}
+
+pub fn Digits.is_empty(self) -> Bool { @bits == 0 }
+
+pub fn Digits.size(self) -> Int { @bits.count_ones() }
+
+pub fn Digits.lowest(self) -> Digit? {
+  claim if result is some(digit) {
+    @has(digit)
+  } else {
+    every digit: Digit { not @has(digit) }
+  }
+
+  if @bits == 0 { none } else { @bits.trailing_zeros() }
+}
+
+// Returns the set's digit if it has just one.
+pub fn Digits.single(self) -> Digit? {
+  claim if result is some(only) {
+    every digit: Digit { @has(digit) == (digit == only) }
+  }
+
+  digit = try @lowest()
+  if self == Digits.only(digit) { digit } else { none }
+}
+
+pub fn Digits.list(self) -> List<Digit> {
+  var digits = List<Digit>()
+  for digit in 0..10 {
+    if @has(digit) { digits.push(digit) }
+  }
+
+  digits
+}
+
+test "a set lists its digits in order" {
+  set = Digits.only(9).union(Digits.only(2))
+  expect set.list() == [2, 9] and set.size() == 2 and set.lowest() == 2 and set.single() is none
+  expect set.difference(Digits.only(2)).single() == 9
+  expect set.intersection(Digits.only(3)).is_empty()
+}
