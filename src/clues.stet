@@ -70,3 +70,21 @@ fn check_run(filling: [Digit], cells: [Size], total: Int) -> Bool {
 
   sum == total
 }
+
+// The positions, in a list of clues, of the two that cross at a cell.
+pub data Crossing { across: Size, down: Size }
+
+// Has an item for each cell. A block's means nothing.
+pub fn by_cell(grid: Grid, given: [Clue]) -> List<Crossing> {
+  var crossings = List.filled(grid.size(), Crossing { across: 0, down: 0 })
+  for index, clue in given {
+    for cell in clue.run.cells {
+      match clue.run.direction {
+        :across => crossings[cell].across = index
+        :down => crossings[cell].down = index
+      }
+    }
+  }
+
+  crossings
+}

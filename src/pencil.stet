@@ -1,0 +1,129 @@
+// Works a puzzle as a commuter would: one run at a time, the easiest first, and never by guessing.
+// That shows where a reader would get stuck, and roughly how long the puzzle takes.
+import ./clues { Clue }
+import ./combinations
+import ./digits { Digits }
+import ./grid { Grid }
+
+// These times are estimates. Only a look that strikes something out is counted, so they include
+// the time to find it.
+const seconds_per_look = 4
+const seconds_per_combination = 2
+const seconds_per_digit_written = 2
+
+// `marks` has the digits that each cell might still hold when no run helps any more.
+pub data Attempt { marks: List<Digits>, seconds: Int }
+
+// The cells that aren't filled in.
+pub fn Attempt.open_cells(self) -> List<Size> {
+  var cells = List<Size>()
+  for cell, set in @marks {
+    if set.size() > 1 { cells.push(cell) }
+  }
+
+  cells
+}
+
+// How many wrong digits haven't been struck out. It's 0 when the puzzle is solved.
+pub fn Attempt.doubt(self) -> Int { @marks.sum(set => set.size() - 1) }
+
+// What the reader knows about one run.
+data Progress { combinations_left: Int, needs_a_look: Bool }
+
+// Some filling has to fit the clues.
+pub fn work(grid: Grid, given: [Clue]) -> Attempt {
+  var marks =
+    grid.white.map(is_white => if is_white { Digits.one_to_nine() } else { Digits.only(0) })
+  var progress = given.map(clue => Progress {
+    combinations_left: combinations.making(clue.total, clue.run.cells.size).size,
+    needs_a_look: true,
+  })
+
+  var seconds = 0
+  clues_at = clues.by_cell(grid, given)
+  while easiest(progress) is some(index) {
+    cells = given[index].run.cells
+    finding = look_at(given[index], marks)
+    var has_helped = false
+    for at, cell in cells {
+      if finding.marks[at] == marks[cell] { continue }
+      has_helped = true
+      marks[cell] = finding.marks[at]
+      if marks[cell].size() == 1 { seconds += seconds_per_digit_written }
+      progress[clues_at[cell].across].needs_a_look = true
+      progress[clues_at[cell].down].needs_a_look = true
+    }
+
+    if has_helped {
+      seconds += seconds_per_look + seconds_per_combination * finding.combinations_left
+    }
+
+    progress[index] = Progress { combinations_left: finding.combinations_left, needs_a_look: false }
+  }
+
+  Attempt { marks, seconds }
+}
+
+fn easiest(progress: [Progress]) -> Size? {
+  var best: Size? = none, fewest = Int.max_value()
+  for index, run in progress {
+    if run.needs_a_look and run.combinations_left < fewest {
+      (best, fewest) = (index, run.combinations_left)
+    }
+  }
+
+  best
+}
+
+// The marks of one run's cells, in order. No run has more than nine.
+type RunMarks = [Digits; 9]
+
+data Finding { marks: RunMarks, combinations_left: Int }
+
+// Keeps each mark that has a place in one of the run's combinations.
+fn look_at(clue: Clue, marks: [Digits]) -> Finding {
+  cells = clue.run.cells
+  var finding = Finding { marks: [Digits.empty(); 9], combinations_left: 0 }
+  for combination in combinations.making(clue.total, cells.size) {
+    var places = [Digits.empty(); 9]
+    for at, cell in cells { places[at] = marks[cell].intersection(combination) }
+    if not place(combination, edit places[..cells.size]) { continue }
+    finding.combinations_left += 1
+    for at in 0..cells.size { finding.marks[at] = finding.marks[at].union(places[at]) }
+  }
+
+  finding
+}
+
+// Supposes that the run holds this combination, and applies two rules: a digit that's written in
+// one cell is in no other, and a digit with only one place goes there. Returns false if a cell or a
+// digit is left out.
+fn place(combination: Digits, edit places: [Digits]) -> Bool {
+  loop {
+    var written = Digits.empty(), seen = Digits.empty(), seen_twice = Digits.empty()
+    for set in places {
+      if set.is_empty() { return false }
+      if set.size() == 1 {
+        if not written.intersection(set).is_empty() { return false }
+        written = written.union(set)
+      }
+
+      seen_twice = seen_twice.union(seen.intersection(set))
+      seen = seen.union(set)
+    }
+
+    if seen != combination { return false }
+
+    var has_changed = false
+    for edit set in places {
+      if set.size() == 1 { continue }
+      only_here = set.difference(seen_twice)
+      if only_here.size() > 1 { return false }
+      narrowed = if only_here.is_empty() { set.difference(written) } else { only_here }
+      if narrowed != set { has_changed = true }
+      set = narrowed
+    }
+
+    if not has_changed { return true }
+  }
+}
