@@ -1,7 +1,7 @@
 # Notes
 
 ## Open questions about the spec
-- **How long is a train ride?** The spec doesn't say. We take it as 20 minutes, and also offer 10 and 40.
+- **How long is a train ride?** The spec doesn't say. We take it as 20 minutes, and also offer 10 and 30.
 - **What is "the key"?** We read it as the answer key, a second picture with the digits filled in, and not as a legend on the puzzle. So the puzzle itself shows only totals.
 - **Which symmetry?** A crossword's: the pattern is the same after a half turn. The top row and left column only hold totals, and aren't part of the pattern.
 

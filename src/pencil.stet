@@ -7,9 +7,9 @@ import ./grid { Grid }
 
 // These times are estimates. Only a look that strikes something out is counted, so they include
 // the time to find it.
-const seconds_per_look = 4
-const seconds_per_combination = 2
-const seconds_per_digit_written = 2
+const seconds_per_look = 6
+const seconds_per_combination = 3
+const seconds_per_digit_written = 3
 
 // `marks` has the digits that each cell might still hold when no run helps any more.
 pub data Attempt { marks: List<Digits>, seconds: Int }

@@ -1,0 +1,74 @@
+// A grid with digits in it, on its way to being a puzzle. Its totals may still allow many fillings.
+import random { Rng }
+import ./clues { Clue, Filling }
+import ./digits { Digit, Digits }
+import ./grid { Direction, Grid }
+import ./pattern
+import ./pencil { Attempt }
+import ./search
+
+pub type Draft {
+  pub readonly grid: Grid,
+  pub readonly answer: Filling,
+  pub readonly clues: List<Clue>,
+  pub readonly attempt: Attempt,
+}
+
+pub fn Draft.new(take grid: Grid, take answer: Filling) -> Draft {
+  given = clues.of_filling(grid, answer)
+  attempt = pencil.work(grid, given)
+  Draft { grid, answer, clues: given, attempt }
+}
+
+// Fills the grid with random digits. Returns none if it comes to a cell with no digit left.
+pub fn Draft.random(grid: Grid, edit rng: Rng) -> Draft? {
+  var answer = List.filled(grid.size(), Digit(0))
+  for cell in grid.white_cells() {
+    answer[cell] = try rng.choice(free_digits(grid, answer, cell).list())
+  }
+
+  Draft(grid, answer)
+}
+
+// The cells where a second filling differs from the answer. If there's no second filling, they're
+// the cells where a reader would have to guess.
+pub fn Draft.trouble(self) -> List<Size> {
+  rival = search.find_rival(@grid, @clues, @answer) else return @attempt.open_cells()
+  @grid.white_cells().filter(cell => rival[cell] != @answer[cell])
+}
+
+// These cells, and the others in their runs. A cell is listed once for each run that leads to it.
+pub fn Draft.near(self, cells: [Size]) -> List<Size> {
+  @clues
+    .filter(clue => clue.run.cells.any(cell => cells.has(cell)))
+    .flat_map(clue => clue.run.cells)
+}
+
+// Returns none if the cell's two runs already have every digit.
+pub fn Draft.with_other_digit(self, cell: Size, edit rng: Rng) -> Draft? {
+  var answer = copy @answer
+  answer[cell] = try rng.choice(free_digits(@grid, @answer, cell).list())
+  Draft(@grid, answer)
+}
+
+// Blocks only shorten runs, so the digits that are left still don't repeat.
+pub fn Draft.with_block(self, cell: Size) -> Draft? {
+  grid = try pattern.with_block(@grid, cell)
+  Draft(grid, List.filled_by(grid.size(), at => if grid.white[at] { @answer[at] } else { 0 }))
+}
+
+// The digits that are in neither of a white cell's runs.
+fn free_digits(grid: Grid, answer: [Digit], cell: Size) -> Digits {
+  var free = Digits.one_to_nine()
+  for direction in Direction.all {
+    step = grid.step(direction)
+    var at = cell
+    while grid.is_white(at - step) { at -= step }
+    while grid.is_white(at) {
+      free = free.difference(Digits.only(answer[at]))
+      at += step
+    }
+  }
+
+  free
+}

@@ -1,0 +1,63 @@
+// Makes a puzzle: lays out blocks, fills in digits, and changes both until only one filling fits.
+import random { Rng }
+import ./draft { Draft }
+import ./pattern
+import ./puzzle { Puzzle }
+import ./ride { Ride }
+
+// After this many tries in a row that don't help, a draft is stuck, and may get a new block.
+const patience = 4
+
+// After this many tries in all, it's quicker to start again with a new pattern.
+const max_tries = 400
+
+// How many changes of a digit are compared in each try.
+const digit_proposals = 16
+
+// The same ride and seed always give the same puzzle.
+pub fn make(ride: Ride, seed: Int) -> Puzzle {
+  var rng = random.new(seed)
+  loop {
+    first = Draft.random(pattern.lay_out(ride, edit rng), edit rng) else continue
+    draft = repair(first, edit rng) else continue
+    if not ride.is_about(draft.attempt.seconds) { continue }
+    return Puzzle.of(draft.grid, draft.answer) catch flaw {
+      panic("a draft that was solved without guessing failed the complete check: {flaw}")
+    }
+  }
+}
+
+// Changes the draft near its trouble, until a reader could solve it without guessing.
+fn repair(take first: Draft, edit rng: Rng) -> Draft? {
+  var draft = first, setbacks = 0
+  for _ in 0..max_tries {
+    doubt = draft.attempt.doubt()
+    if doubt == 0 { return draft }
+
+    // A draft that's stuck takes the best change on offer, even one that makes it worse.
+    is_stuck = setbacks == patience
+    changes = propose(draft, is_stuck, edit rng)
+    best = changes.min_by(change => change.attempt.doubt()) else return none
+    if best.attempt.doubt() <= doubt or is_stuck { draft = best }
+    setbacks = if best.attempt.doubt() < doubt or is_stuck { 0 } else { setbacks + 1 }
+  }
+
+  none
+}
+
+// Tries other digits in the runs that pass through the trouble, and perhaps blocks right on it.
+fn propose(draft: Draft, with_blocks: Bool, edit rng: Rng) -> List<Draft> {
+  trouble = draft.trouble()
+  nearby = draft.near(trouble)
+  var changes = List<Draft>()
+  for _ in 0..digit_proposals {
+    cell = nearby[rng.below(nearby.size)]
+    if draft.with_other_digit(cell, edit rng) is some(change) { changes.push(change) }
+  }
+
+  if with_blocks {
+    changes.append(trouble.filter_map(cell => draft.with_block(cell)))
+  }
+
+  changes
+}

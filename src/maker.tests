@@ -1,0 +1,32 @@
+import ./helpers { filling_of, fillings_by_trial, grid_of }
+import ./pencil
+
+test "a repair leaves one filling where there were several" {
+  var rng = random.new(each(0..5))
+  rows = ["123", "231", "312"]
+  first = Draft(grid_of(rows), filling_of(rows))
+  expect fillings_by_trial(first.grid, first.clues, 2).size == 2
+  draft = repair(first, edit rng) else panic("a small draft can be repaired")
+  expect fillings_by_trial(draft.grid, draft.clues, 2) == [draft.answer]
+}
+
+test "blocks are proposed only for a draft that's stuck" {
+  var rng = random.new(0)
+  rows = ["123", "231", "312"]
+  draft = Draft(grid_of(rows), filling_of(rows))
+  expect propose(draft, false, edit rng).all(change => change.grid == draft.grid)
+  expect propose(draft, true, edit rng).any(change => change.grid != draft.grid)
+}
+
+test "a puzzle needs no guess, and lasts about its ride" {
+  set_time_limit(120s)
+  ride = each(Ride.short, Ride.regular)
+  puzzle = make(ride, each(1..=3))
+  attempt = pencil.work(puzzle.grid, puzzle.clues)
+  expect puzzle.grid.side == ride.side and attempt.doubt() == 0
+  expect (attempt.seconds - 60 * ride.minutes).abs() <= 9 * ride.minutes
+}
+
+test "a seed repeats its puzzle, and another seed gives another" {
+  expect make(:short, 1) == make(:short, 1) and make(:short, 1) != make(:short, 2)
+}
