@@ -2,6 +2,7 @@
 import ./clues { Clue, Filling }
 import ./digits { Digit }
 import ./grid { Grid }
+import ./puzzle { Puzzle }
 
 // Makes a grid from a symmetric picture without the frame, in which # is a block.
 pub fn grid_of(rows: [Str]) -> Grid {
@@ -67,3 +68,5 @@ fn may_go_on(clue: Clue, latest: Size, filling: [Digit]) -> Bool {
   sum + empty <= clue.total <= sum + 9 * empty
     and clue.run.cells.count(cell => filling[cell] == filling[latest]) == 1
 }
+
+pub fn puzzle_of(rows: [Str]) -> Puzzle { Puzzle.of(grid_of(rows), filling_of(rows)) }

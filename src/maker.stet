@@ -4,6 +4,7 @@ import ./draft { Draft }
 import ./pattern
 import ./puzzle { Puzzle }
 import ./ride { Ride }
+import ./start { Start }
 
 // After this many tries in a row that don't help, a draft is stuck, and may get a new block.
 const patience = 4
@@ -14,16 +15,21 @@ const max_tries = 400
 // How many changes of a digit are compared in each try.
 const digit_proposals = 16
 
+// A puzzle, and all that's printed with it.
+pub data Edition { ride: Ride, seed: Int, puzzle: Puzzle, start: Start }
+
 // The same ride and seed always give the same puzzle.
-pub fn make(ride: Ride, seed: Int) -> Puzzle {
+pub fn make(ride: Ride, seed: Int) -> Edition {
   var rng = random.new(seed)
   loop {
     first = Draft.random(pattern.lay_out(ride, edit rng), edit rng) else continue
     draft = repair(first, edit rng) else continue
     if not ride.is_about(draft.attempt.seconds) { continue }
-    return Puzzle.of(draft.grid, draft.answer) catch flaw {
+    puzzle = Puzzle.of(draft.grid, draft.answer) catch flaw {
       panic("a draft that was solved without guessing failed the complete check: {flaw}")
     }
+
+    if start.find(puzzle) is some(place) { return Edition { ride, seed, puzzle, start: place } }
   }
 }
 

@@ -18,15 +18,17 @@ test "blocks are proposed only for a draft that's stuck" {
   expect propose(draft, true, edit rng).any(change => change.grid != draft.grid)
 }
 
-test "a puzzle needs no guess, and lasts about its ride" {
+test "a puzzle needs no guess, lasts about its ride, and starts with a right digit" {
   set_time_limit(120s)
   ride = each(Ride.short, Ride.regular)
-  puzzle = make(ride, each(1..=3))
+  edition = make(ride, each(1..=3))
+  puzzle = edition.puzzle
   attempt = pencil.work(puzzle.grid, puzzle.clues)
   expect puzzle.grid.side == ride.side and attempt.doubt() == 0
   expect (attempt.seconds - 60 * ride.minutes).abs() <= 9 * ride.minutes
+  expect puzzle.answer[edition.start.cell] == edition.start.digit
 }
 
 test "a seed repeats its puzzle, and another seed gives another" {
-  expect make(:short, 1) == make(:short, 1) and make(:short, 1) != make(:short, 2)
+  expect make(:short, 1) == make(:short, 1) and make(:short, 1).puzzle != make(:short, 2).puzzle
 }
