@@ -18,6 +18,11 @@ const digit_proposals = 16
 // A puzzle, and all that's printed with it.
 pub data Edition { ride: Ride, seed: Int, puzzle: Puzzle, start: Start }
 
+// Says how long the puzzle takes, and all that's needed to make it again.
+pub fn Edition.caption(self) -> Text {
+  "No. {@seed}, {@ride.name} ride, about {@ride.minutes} minutes"
+}
+
 // The same ride and seed always give the same puzzle.
 pub fn make(ride: Ride, seed: Int) -> Edition {
   var rng = random.new(seed)
