@@ -3,6 +3,7 @@ import cli
 import io
 import ./board
 import ./maker
+import ./picture
 import ./ride { Ride }
 
 // A seed that we choose is short enough to copy from the page.
@@ -12,13 +13,19 @@ const random_seeds = 1_000_000
 data Options {
   ride: Ride = :regular,  // about 10, 20 or 30 minutes
   seed: Int?,             // the puzzle's number, which repeats it; random if left out
+  svg: cli.File?,         // save the puzzle as an SVG picture
 }
 
-Options is cli.Cli { ride as "--ride", seed as "--seed N" }
+Options is cli.Cli { ride as "--ride", seed as "--seed N", svg as "--svg FILE" }
 
 fn run(options: Options) {
   edition = maker.make(options.ride, options.seed else Random.below(random_seeds))
-  io.write_stdout("Cross Sums\n{edition.caption()}\n\n{board.text(board.of(edition.puzzle))}")
+  squares = board.of(edition.puzzle)
+  if options.svg is some(file) {
+    io.save(file.path(), picture.puzzle(squares, edition.caption()))
+  }
+
+  io.write_stdout("Cross Sums\n{edition.caption()}\n\n{board.text(squares)}")
 }
 
 fn main() -> u8 {

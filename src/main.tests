@@ -1,5 +1,5 @@
 // These tests run the real main on a simulated machine.
-import server/scenarios { run_command }
+import server/scenarios { read_file, run_command }
 
 fn with_tool(scene: fn()) { scenarios.run(main, autostart: false, scene) }
 
@@ -25,5 +25,20 @@ test "a wrong option prints no puzzle" with scenarios {
   with_tool(() => {
     run = run_command(arguments)
     expect run.exit_code == 2 and run.stdout == "" and run.stderr != ""
+  })
+}
+
+test "--svg saves a picture of the puzzle that's printed" with scenarios {
+  with_tool(() => {
+    expect run_command("--ride short --seed 7 --svg p.svg") == run_command("--ride short --seed 7")
+    edition = maker.make(:short, 7)
+    expect read_file("p.svg") == picture.puzzle(board.of(edition.puzzle), edition.caption())
+  })
+}
+
+test "a picture that can't be saved is reported" with scenarios {
+  with_tool(() => {
+    run = run_command("--ride short --seed 7 --svg missing/p.svg")
+    expect run.exit_code == 1 and run.stdout == "" and run.stderr.contains("no such file or folder")
   })
 }

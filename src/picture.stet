@@ -1,0 +1,104 @@
+// Draws the puzzle and its key as SVG, in black and grays for newsprint.
+import markup
+import ./board { Board, Totals }
+
+const cell_size = 48
+const margin = 20
+const heading_height = 58
+const line_height = 18
+
+const ink: Str = "#111"
+const block_gray: Str = "#555"
+const corner_gray: Str = "#ddd"
+
+pub fn puzzle(squares: Board, caption: Str) -> Text {
+  rules: List<Text> = [
+    "Put a digit from 1 to 9 in each white cell.",
+    "Each run adds up to the total to its left or above it.",
+    "No digit repeats in a run. You never need to guess.",
+  ]
+
+  page("Cross Sums", caption, squares, rules)
+}
+
+fn page(title: Str, caption: Str, squares: Board, footnotes: [Text]) -> Text {
+  side = squares.size * cell_size
+  width = side + 2 * margin
+  grid_top = margin + heading_height
+  notes_top = grid_top + side + 6
+  height = notes_top + footnotes.size * line_height + margin
+
+  var shapes = List<Html>()
+  for row, line in squares {
+    for column, square in line {
+      if square is :block(totals) {
+        shapes.append(block(column * cell_size, row * cell_size, totals))
+      }
+    }
+  }
+
+  shapes.push(grid_lines(squares.size))
+
+  var notes = List<Html>()
+  for index, note in footnotes {
+    notes.push(
+      "<text x='{margin}' y='{notes_top + (index + 1) * line_height}' font-size='13'>{note}</text>\n"
+    )
+  }
+
+  svg: Html = """
+    <svg xmlns='http://www.w3.org/2000/svg' width='{width}' height='{height}' viewBox='0 0 {width} {height}' font-family='Helvetica, Arial, sans-serif' fill='{ink}'>
+    <title>{title}, {caption}</title>
+    <rect width='{width}' height='{height}' fill='#fff'/>
+    <text x='{margin}' y='{margin + 24}' font-family='Georgia, serif' font-size='28' font-weight='bold'>{title}</text>
+    <text x='{margin}' y='{margin + 46}' font-size='13'>{caption}</text>
+    <g transform='translate({margin} {grid_top})' text-anchor='middle'>
+    {shapes}</g>
+    {notes}</svg>
+
+    """
+  svg.text()
+}
+
+// A block is dark, but a half that holds a total is light. The across total is in the upper right
+// half, and the down total in the lower left, so each touches its run.
+fn block(x: Int, y: Int, totals: Totals) -> List<Html> {
+  size = cell_size
+  var shapes: List<Html> = [
+    "<rect class='block' x='{x}' y='{y}' width='{size}' height='{size}' fill='{block_gray}'/>\n",
+  ]
+
+  if totals.across is some(total) {
+    shapes.push(half("M{x} {y}h{size}v{size}z"))
+    shapes.push(total_label(x + 33, y + 20, total))
+  }
+
+  if totals.down is some(total) {
+    shapes.push(half("M{x} {y}v{size}h{size}z"))
+    shapes.push(total_label(x + 15, y + 41, total))
+  }
+
+  shapes
+}
+
+fn half(outline: Str) -> Html {
+  "<path d='{outline}' fill='{corner_gray}' stroke='{ink}' stroke-linejoin='round'/>\n"
+}
+
+fn total_label(x: Int, y: Int, total: Int) -> Html {
+  "<text class='total' x='{x}' y='{y}' font-size='16' font-weight='bold'>{total}</text>\n"
+}
+
+fn grid_lines(cells: Size) -> Html {
+  side = cells * cell_size
+  var lines = ""
+  for line in 1..cells {
+    lines.add("M{line * cell_size} 0V{side}M0 {line * cell_size}H{side}")
+  }
+
+  """
+    <path d='{lines}' stroke='{ink}'/>
+    <rect width='{side}' height='{side}' fill='none' stroke='{ink}' stroke-width='3'/>
+
+    """
+}
