@@ -14,9 +14,12 @@ data Options {
   ride: Ride = :regular,  // about 10, 20 or 30 minutes
   seed: Int?,             // the puzzle's number, which repeats it; random if left out
   svg: cli.File?,         // save the puzzle as an SVG picture
+  key: cli.File?,         // save the answer as an SVG picture, with a good place to start
 }
 
-Options is cli.Cli { ride as "--ride", seed as "--seed N", svg as "--svg FILE" }
+Options is cli.Cli {
+  ride as "--ride", seed as "--seed N", svg as "--svg FILE", key as "--key FILE"
+}
 
 fn run(options: Options) {
   edition = maker.make(options.ride, options.seed else Random.below(random_seeds))
@@ -25,12 +28,26 @@ fn run(options: Options) {
     io.save(file.path(), picture.puzzle(squares, edition.caption()))
   }
 
+  if options.key is some(file) {
+    // This is asked after the puzzle is saved, since only a file that exists can be compared.
+    if options.svg is some(other) and io.is_same_file(file.path(), other.path()) {
+      fail cli.invalid("cross-sums", "--svg and --key name one file, so the key wasn't saved")
+    }
+
+    io.save(file.path(), picture.key(edition))
+  }
+
   io.write_stdout("Cross Sums\n{edition.caption()}\n\n{board.text(squares)}")
 }
 
 fn main() -> u8 {
   options = cli.read<Options>("cross-sums") catch e { return cli.report(e) }
-  run(options) catch e { return io.report(1, "cross-sums: {e}") }
+  run(options) catch e {
+    return match e {
+      cli.Error(mistake) => cli.report(mistake)
+      io.Error(reason) => io.report(1, "cross-sums: {reason}")
+    }
+  }
 
   0
 }

@@ -37,8 +37,24 @@ test "--svg saves a picture of the puzzle that's printed" with scenarios {
 }
 
 test "a picture that can't be saved is reported" with scenarios {
+  option = each("--svg", "--key")
   with_tool(() => {
-    run = run_command("--ride short --seed 7 --svg missing/p.svg")
+    run = run_command("--ride short --seed 7 {option} missing/p.svg")
     expect run.exit_code == 1 and run.stdout == "" and run.stderr.contains("no such file or folder")
+  })
+}
+
+test "--key saves the answer to the puzzle that's printed" with scenarios {
+  with_tool(() => {
+    expect run_command("--ride short --seed 7 --key k.svg") == run_command("--ride short --seed 7")
+    expect read_file("k.svg") == picture.key(maker.make(:short, 7))
+  })
+}
+
+test "the key never takes the puzzle's place" with scenarios {
+  with_tool(() => {
+    run = run_command("--ride short --seed 7 --svg p.svg --key ./p.svg")
+    expect run.exit_code == 2 and run.stderr.contains("name one file")
+    expect read_file("p.svg") is some(svg) and not svg.contains("class='digit'")
   })
 }

@@ -1,6 +1,8 @@
-// Draws the puzzle and its key as SVG, in black and grays for newsprint.
+// Draws the puzzle and its key as SVG. Both read well in black and white, for newsprint.
 import markup
 import ./board { Board, Totals }
+import ./grid { Grid }
+import ./maker { Edition }
 
 const cell_size = 48
 const margin = 20
@@ -10,6 +12,7 @@ const line_height = 18
 const ink: Str = "#111"
 const block_gray: Str = "#555"
 const corner_gray: Str = "#ddd"
+const tint: Str = "#ffeeaa"
 
 pub fn puzzle(squares: Board, caption: Str) -> Text {
   rules: List<Text> = [
@@ -18,17 +21,49 @@ pub fn puzzle(squares: Board, caption: Str) -> Text {
     "No digit repeats in a run. You never need to guess.",
   ]
 
-  page("Cross Sums", caption, squares, rules)
+  page("Cross Sums", caption, squares, [], rules)
 }
 
-fn page(title: Str, caption: Str, squares: Board, footnotes: [Text]) -> Text {
+// Shows the answer. The place to start is circled, and its two runs are tinted.
+pub fn key(edition: Edition) -> Text {
+  grid = edition.puzzle.grid
+  start = edition.start
+  var writing = List<Html>()
+  for cell in start.across.run.cells + start.down.run.cells {
+    (x, y) = top_left(grid, cell)
+    writing.push("<rect x='{x}' y='{y}' width='{cell_size}' height='{cell_size}' fill='{tint}'/>\n")
+  }
+
+  writing.push(ring(top_left(grid, start.cell)))
+  for cell in grid.white_cells() {
+    (x, y) = top_left(grid, cell)
+    digit = edition.puzzle.answer[cell]
+    writing.push("<text class='digit' x='{x + 24}' y='{y + 33}' font-size='26'>{digit}</text>\n")
+  }
+
+  var notes: List<Text> = ["A good place to start is the circled cell."]
+  notes.append(start.explanation())
+  page("Cross Sums: the key", edition.caption(), board.of(edition.puzzle), writing, notes)
+}
+
+fn top_left(grid: Grid, cell: Size) -> (Int, Int) {
+  (grid.column(cell) * cell_size, grid.row(cell) * cell_size)
+}
+
+fn ring(corner: (Int, Int)) -> Html {
+  (x, y) = corner
+  "<circle class='start' cx='{x + 24}' cy='{y + 24}' r='20' fill='#fff' stroke='{ink}' stroke-width='3'/>\n"
+}
+
+// `writing` is drawn in the white cells, under the grid's lines.
+fn page(title: Str, caption: Str, squares: Board, writing: [Html], footnotes: [Text]) -> Text {
   side = squares.size * cell_size
   width = side + 2 * margin
   grid_top = margin + heading_height
   notes_top = grid_top + side + 6
   height = notes_top + footnotes.size * line_height + margin
 
-  var shapes = List<Html>()
+  var shapes = copy writing
   for row, line in squares {
     for column, square in line {
       if square is :block(totals) {
