@@ -1,0 +1,101 @@
+#!/usr/bin/env python3
+"""Reads the built program's pictures as a reader would, and checks every rule on them.
+
+It shares no code with the program, and has a solver of its own. An argument sets how many seeds
+to try for each ride.
+"""
+import os
+import subprocess
+import sys
+import xml.etree.ElementTree as xml
+from functools import cache
+from itertools import combinations, permutations
+
+CELL = 48
+ACROSS, DOWN = (0, 1), (1, 0)
+SIDES = {"short": 7, "regular": 9, "long": 11}
+
+
+def shapes(svg, kind, x="x", y="y"):
+    """Yields the cell of each shape of a kind, the half that it's in, and its text."""
+    for shape in svg.iter():
+        if shape.get("class") == kind:
+            row, down = divmod(int(shape.get(y)), CELL)
+            column, right = divmod(int(shape.get(x)), CELL)
+            yield (row, column), ACROSS if right > down else DOWN, shape.text
+
+
+def moved(cell, direction, steps=1):
+    return cell[0] + steps * direction[0], cell[1] + steps * direction[1]
+
+
+def read_puzzle(svg, side):
+    """Returns the white cells, and the total of each run, which is a tuple of cells."""
+    square = {(row, column) for row in range(side + 1) for column in range(side + 1)}
+    white = square - {cell for cell, _, _ in shapes(svg, "block")}
+    totals = {}
+    for corner, direction, text in shapes(svg, "total"):
+        run = []
+        while moved(corner, direction, len(run) + 1) in white:
+            run.append(moved(corner, direction, len(run) + 1))
+        assert corner not in white and len(run) >= 2, "a total has no run of two or more cells"
+        totals[tuple(run)] = int(text)
+    assert sorted(sum(totals, ())) == sorted(2 * list(white)), "a run has no total"
+    return white, totals
+
+
+def is_connected(white):
+    reached, waiting = set(), [min(white)]
+    while waiting:
+        cell = waiting.pop()
+        if cell in white and cell not in reached:
+            reached.add(cell)
+            waiting += [moved(cell, way, steps) for way in (ACROSS, DOWN) for steps in (-1, 1)]
+    return reached == white
+
+
+@cache
+def orders(total, length):
+    sets = [digits for digits in combinations(range(1, 10), length) if sum(digits) == total]
+    return [order for digits in sets for order in permutations(digits)]
+
+
+def solve_without_guessing(white, totals):
+    """Keeps only digits that some order of each run allows. One digit a cell is one filling."""
+    marks = {cell: set(range(1, 10)) for cell in white}
+    left = {run: orders(total, len(run)) for run, total in totals.items()}
+    before = None
+    while marks != before:
+        before = dict(marks)
+        for run in sorted(left, key=lambda run: len(left[run])):
+            for at, cell in enumerate(run):
+                left[run] = [order for order in left[run] if order[at] in marks[cell]]
+            for at, cell in enumerate(run):
+                marks[cell] = {order[at] for order in left[run]}
+    return marks
+
+
+def check(ride, seed):
+    command = [os.environ["PROGRAM"], "--ride", ride, "--seed", str(seed)]
+    subprocess.run(command + ["--svg", "p.svg", "--key", "k.svg"], check=True, capture_output=True)
+    puzzle, key, side = xml.parse("p.svg"), xml.parse("k.svg"), SIDES[ride]
+
+    white, totals = read_puzzle(puzzle, side)
+    assert read_puzzle(key, side) == (white, totals), "the key is for another puzzle"
+    numbers = [shape for shape in puzzle.iter() if (shape.text or "").isdigit()]
+    assert len(numbers) == len(totals), "the puzzle shows more than its totals"
+    assert white == {(side + 1 - row, side + 1 - column) for row, column in white}, "not symmetric"
+    assert is_connected(white), "not connected"
+
+    answer = {cell: {int(text)} for cell, _, text in shapes(key, "digit")}
+    assert solve_without_guessing(white, totals) == answer, "the key isn't the only filling"
+
+    [(start, _, _)] = shapes(key, "start", "cx", "cy")
+    first, second = (set().union(*orders(totals[run], len(run))) for run in totals if start in run)
+    assert first & second == answer[start], "the start doesn't follow from its two totals"
+
+
+for ride in SIDES:
+    for seed in range(int(sys.argv[1]) if sys.argv[1:] else 6):
+        print(ride, seed, flush=True)
+        check(ride, seed)
