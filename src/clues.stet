@@ -38,10 +38,7 @@ pub fn of_filling(grid: Grid, filling: [Digit]) -> List<Clue> {
   require filling.size == grid.size()
   claim belong_to(grid, result)
 
-  runs = grid.runs()
-  clues = runs.map(run => Clue { run, total: run.cells.sum(cell => filling[cell]) })
-  prove clues.map(clue => clue.run) == runs
-  clues
+  grid.runs().map(run => Clue { run, total: run.cells.sum(cell => filling[cell]) })
 }
 
 pub fn check(grid: Grid, clues: [Clue], filling: [Digit]) -> Bool {

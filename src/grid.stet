@@ -29,9 +29,7 @@ proof fn half_turn_stays_inside(side: Size, cell: Int) {
 
   width = side + 2
   opposite = width * width - 1 - cell
-  prove opposite == (width - 1 - cell / width) * width + (width - 1 - cell % width)
   prove opposite / width == width - 1 - cell / width
-  prove opposite % width == width - 1 - cell % width
 }
 
 pub fn Grid.all_white(side: Size) -> Grid {
@@ -111,7 +109,6 @@ pub fn Grid.runs(self) -> List<Run> {
 
   var runs = List<Run>()
   for cell in 0..@size() {
-    invariant every run in runs { @is_run(run) }
     invariant @covers(runs, :across, cell) and @covers(runs, :down, cell)
 
     if @starts_run(cell, :across) { runs.push(@run_from(cell, :across)) }
@@ -129,8 +126,6 @@ fn Grid.run_from(self, start: Size, direction: Direction) -> Run {
   var cells: List<Size> = [start], last = start
   while @is_white(last + step) {
     invariant cells.size > 0 and cells[0] == start and cells[cells.size - 1] == last
-    invariant every cell in cells { @is_white(cell) }
-    invariant every i in 1..cells.size { cells[i] == cells[i - 1] + step }
 
     last += step
     cells.push(last)

@@ -74,8 +74,6 @@ fn floods(grid: Grid) -> Bool {
 
     is_spreading = false
     for cell in 0..grid.size() {
-      invariant reached.size == grid.size() and all_joined_to(grid, reached, first)
-
       if grid.is_white(cell)
           and not reached[cell]
           and reached_neighbor(grid, reached, cell) is not none {

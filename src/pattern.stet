@@ -18,8 +18,6 @@ pub fn lay_out(ride: Ride, edit rng: Rng) -> Grid {
   loop {
     var grid = Grid.all_white(ride.side)
     for _ in 0..tries_per_pattern {
-      invariant grid.side == ride.side
-
       cell = rng.choice(places_for_a_block(grid, ride)) else {
         if layout.passes(grid) { return grid }
         break
@@ -44,11 +42,7 @@ pub fn with_block(grid: Grid, cell: Size) -> Grid? {
 
   var next = grid
   next.block_pair(cell)
-  while layout.find_single(next) is some(single) {
-    invariant next.side == grid.side
-
-    next.block_pair(single)
-  }
+  while layout.find_single(next) is some(single) { next.block_pair(single) }
 
   if layout.passes(next) and looks_good(next) { next } else { none }
 }

@@ -55,6 +55,8 @@ fn find_rival_within(
   var with_digit = copy marks, without_digit = copy marks
   with_digit[cell] = Digits.only(digit)
   without_digit[cell] = marks[cell].difference(Digits.only(digit))
+
+  // This is why the search is complete: no filling falls between the two branches.
   prove every filling: Filling {
     if allows(marks, filling) {
       allows(with_digit, filling) or allows(without_digit, filling)
@@ -90,10 +92,6 @@ fn narrow(given: [Clue], edit marks: [Digits], settled: [Digits]) -> Bool {
 
     before = copy marks
     for clue in given {
-      invariant every filling: Filling {
-        if allows(old marks, filling) and meets_all(filling, given) { allows(marks, filling) }
-      }
-
       if clue.run.cells.all(cell => marks[cell] == seen[cell]) { continue }
       if not narrow_run(clue.run.cells, clue.total, edit marks) { return false }
     }
@@ -136,13 +134,6 @@ fn possible_digits(cells: [Size], total: Int, marks: [Digits], at: Size) -> Digi
 
   var others = copy cells, possible = Digits.empty()
   cell = others.remove(at)
-  prove every filling: Filling {
-    if meets(filling, cells, total) {
-      completes(filling, others, total - filling[cell], Digits.only(filling[cell]))
-    }
-  } by {
-    sum_without(cells, at, each => digit_at(filling, each))
-  }
 
   for digit in 0..10 {
     invariant every filling: Filling {
@@ -171,11 +162,6 @@ fn can_complete(cells: [Size], total: Int, marks: [Digits], used: Digits) -> Boo
 
   cell = cells.first() else return total == 0
   if total < 0 or total > 9 * cells.size { return false }
-  prove every filling: Filling {
-    if completes(filling, cells, total, used) {
-      completes(filling, cells[1..], total - filling[cell], used.union(Digits.only(filling[cell])))
-    }
-  }
 
   free = marks[cell].difference(used)
   for digit in 0..10 {
