@@ -1,7 +1,7 @@
 # Notes
 
 ## Open questions about the spec
-- **How long is a train ride?** The spec doesn't say. We take it as 20 minutes, and also offer 10 and 30.
+- **How long is a train ride?** The spec doesn't say. We take it as 20 minutes, and also offer 10 and 30. The seconds that src/pencil.stet allows for each step are our guess, so the paper should time a few readers.
 - **What is "the key"?** We read it as the answer key, a second picture with the digits filled in, and not as a legend on the puzzle. So the puzzle itself shows only totals.
 - **Which symmetry?** A crossword's: the pattern is the same after a half turn. The top row and left column only hold totals, and aren't part of the pattern.
 
@@ -13,3 +13,11 @@
 5. The puzzle shows each run's total in the corner before that run, and gives away no digit.
 6. The place that the key marks can be filled in at once, from its two totals alone.
 7. A puzzle lasts about one ride, and I never have to guess.
+
+## Other rules
+- No run is longer than 5 cells on a short ride, 6 on a regular one, or 7 on a long one.
+- About two thirds to three quarters of the pattern is white, and at least half of each row and column.
+- Of the places to start, the key marks the one whose totals have the fewest combinations, and then the shortest runs.
+- The text is printed even when pictures are saved, but not if saving one fails.
+- A picture replaces any file of that name. If `--svg` and `--key` name one file, it gets the puzzle, and the key is refused with exit code 2.
+- A seed repeats its puzzle only in the same version of the program, since any change to the maker changes its choices.
