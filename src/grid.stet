@@ -88,6 +88,16 @@ pub spec fn Grid.is_run(self, run: Run) -> Bool {
     and not @is_white(run.cells[run.cells.size - 1] + step)
 }
 
+pub proof fn Grid.one_run_starts_here(self, a: Run, b: Run) {
+  require @is_run(a) and @is_run(b)
+  claim if a.direction == b.direction and a.cells[0] == b.cells[0] { a.cells == b.cells }
+
+  if a.direction == b.direction and a.cells[0] == b.cells[0] {
+    prove every i in 0..min(a.cells.size, b.cells.size) { a.cells[i] == b.cells[i] }
+    prove a.cells.size == b.cells.size
+  }
+}
+
 // Whether these are runs of the grid, with none left out.
 pub spec fn Grid.has_runs(self, runs: [Run]) -> Bool {
   (every run in runs { @is_run(run) })
