@@ -1,7 +1,10 @@
 // What a reader sees of a puzzle. It holds no digit of the answer, so a page that's drawn from it
 // can't give one away.
+part proofs/board
+
 import ./clues { Clue, Filling }
-import ./grid { Direction, Grid }
+import ./digits { Digit }
+import ./grid { Direction, Grid, Run }
 import ./puzzle { Puzzle }
 
 pub type Square = white | block(Totals)
@@ -15,6 +18,11 @@ pub type Board = List<List<Square>>
 pub fn of(puzzle: Puzzle) -> Board {
   claim shows_white_cells(result, puzzle.grid)
   claim shows_totals(result, puzzle.grid, puzzle.clues)
+
+  // A reader who sees only the board can solve it, and only with the answer in the key.
+  claim every filling: Filling { solves(result, filling) == (filling == puzzle.answer) } by {
+    solving_is_fitting(result, puzzle.grid, puzzle.clues, filling)
+  }
 
   grid = puzzle.grid
   totals = totals_by_cell(puzzle)
@@ -64,6 +72,34 @@ fn totals_by_cell(puzzle: Puzzle) -> List<Totals> {
   }
 
   totals
+}
+
+// The rules of the game, as a reader applies them to the board.
+spec fn solves(board: Board, filling: [Digit]) -> Bool {
+  width = board.size + 1
+  filling.size == width * width
+    and (every cell, digit in filling { (square_at(board, cell) is :white) == (digit != 0) })
+    and every cell in 0..filling.size { meets_corner(board, filling, cell) }
+}
+
+spec fn meets_corner(board: Board, filling: [Digit], corner: Int) -> Bool {
+  totals = totals_at(board, corner)
+  (if totals.across is some(total) { clues.meets(filling, whites_after(board, corner, 1), total) })
+    and if totals.down is some(total) {
+      clues.meets(filling, whites_after(board, corner, board.size + 1), total)
+    }
+}
+
+// The white squares that follow this one, up to the next block.
+spec fn whites_after(board: Board, cell: Int, step: Int) -> [Size] {
+  decreases Size.largest() - cell
+
+  next = Size.of(cell + step) else return []
+  if step > 0 and square_at(board, next) is :white {
+    [next] + whites_after(board, next, step)
+  } else {
+    []
+  }
 }
 
 // The board is square, and its white squares are just the grid's white cells.
