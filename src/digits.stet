@@ -49,6 +49,31 @@ pub fn Digits.is_empty(self) -> Bool { @bits == 0 }
 
 pub fn Digits.size(self) -> Int { @bits.count_ones() }
 
+pub fn Digits.total(self) -> Int {
+  var total = 0
+  for digit in 0..10 {
+    if @has(digit) { total += digit }
+  }
+
+  total
+}
+
+// A set's size counts its digits, and its total adds them up.
+pub proof fn Digits.grows_by(self, digit: Digit) {
+  require not @has(digit)
+  claim @union(Digits.only(digit)).size() == @size() + 1
+  claim @union(Digits.only(digit)).total() == @total() + digit
+}
+
+// Every set of the digits from 1 to 9, once each.
+pub fn Digits.all_sets() -> List<Digits> {
+  claim every set: Digits { result.has(set) == not set.has(0) } by {
+    prove if not set.has(0) { result[set.bits / 2] == set }
+  }
+
+  List.filled_by(1 << 9, index => Digits { bits: u16(2 * index) })
+}
+
 pub fn Digits.lowest(self) -> Digit? {
   claim if result is some(digit) {
     @has(digit)
@@ -70,6 +95,8 @@ pub fn Digits.single(self) -> Digit? {
 }
 
 pub fn Digits.list(self) -> List<Digit> {
+  claim every digit: Digit { result.has(digit) == @has(digit) }
+
   var digits = List<Digit>()
   for digit in 0..10 {
     if @has(digit) { digits.push(digit) }
@@ -81,6 +108,7 @@ pub fn Digits.list(self) -> List<Digit> {
 test "a set lists its digits in order" {
   set = Digits.only(9).union(Digits.only(2))
   expect set.list() == [2, 9] and set.size() == 2 and set.lowest() == 2 and set.single() is none
+  expect set.total() == 11
   expect set.difference(Digits.only(2)).single() == 9
   expect set.intersection(Digits.only(3)).is_empty()
 }
