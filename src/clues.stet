@@ -1,6 +1,6 @@
 // The totals that a puzzle prints, and what it means for a filling to fit them.
 import ./digits { Digit }
-import ./grid { Grid, Run }
+import ./grid { Direction, Grid, Run }
 
 // A digit for each cell of the grid.
 pub type Filling = List<Digit>
@@ -68,14 +68,44 @@ fn check_run(filling: [Digit], cells: [Size], total: Int) -> Bool {
   sum == total
 }
 
+pub spec fn Clue.passes_through(self, cell: Size, direction: Direction) -> Bool {
+  @run.direction == direction and @run.cells.has(cell)
+}
+
 // The positions, in a list of clues, of the two that cross at a cell.
 pub data Crossing { across: Size, down: Size }
 
+spec fn Crossing.finds(self, given: [Clue], cell: Size, direction: Direction) -> Bool {
+  index = if direction == :across { @across } else { @down }
+  index < given.size and given[index].passes_through(cell, direction)
+}
+
 // Has an item for each cell. A block's means nothing.
 pub fn by_cell(grid: Grid, given: [Clue]) -> List<Crossing> {
+  claim result.size == grid.size()
+  claim if belong_to(grid, given) {
+    every cell in 0..grid.size() {
+      if grid.is_white(cell) {
+        result[cell].finds(given, cell, :across) and result[cell].finds(given, cell, :down)
+      }
+    }
+  }
+
   var crossings = List.filled(grid.size(), Crossing { across: 0, down: 0 })
   for index, clue in given {
-    for cell in clue.run.cells {
+    invariant crossings.size == grid.size()
+    invariant every done in given[..index] {
+      are_noted(crossings, given, done.run.cells, done.run.direction)
+    }
+
+    for at, cell in clue.run.cells {
+      invariant crossings.size == grid.size()
+      invariant every done in given[..index] {
+        are_noted(crossings, given, done.run.cells, done.run.direction)
+      }
+
+      invariant are_noted(crossings, given, clue.run.cells[..at], clue.run.direction)
+
       match clue.run.direction {
         :across => crossings[cell].across = index
         :down => crossings[cell].down = index
@@ -83,5 +113,25 @@ pub fn by_cell(grid: Grid, given: [Clue]) -> List<Crossing> {
     }
   }
 
+  prove every cell in 0..grid.size() {
+    if belong_to(grid, given) and grid.is_white(cell) {
+      crossings[cell].finds(given, cell, :across) and crossings[cell].finds(given, cell, :down)
+    }
+  } by {
+    grid.lies_in_a_run(given.map(clue => clue.run), cell, :across)
+    grid.lies_in_a_run(given.map(clue => clue.run), cell, :down)
+  }
+
   crossings
+}
+
+spec fn are_noted(
+  crossings: [Crossing],
+  given: [Clue],
+  cells: [Size],
+  direction: Direction,
+) -> Bool {
+  every cell in cells {
+    cell < crossings.size and crossings[cell].finds(given, cell, direction)
+  }
 }

@@ -67,6 +67,8 @@ pub fn Grid.step(self, direction: Direction) -> Size {
 pub fn Grid.is_white(self, cell: Int) -> Bool { 0 <= cell < @white.size and @white[cell] }
 
 pub fn Grid.white_cells(self) -> List<Size> {
+  claim every cell: Size { result.has(cell) == @is_white(cell) }
+
   var cells = List<Size>()
   for cell, is_white in @white {
     if is_white { cells.push(cell) }
@@ -112,6 +114,15 @@ pub spec fn Grid.covers(self, runs: [Run], direction: Direction, end: Size) -> B
       any run in runs { run.direction == direction and run.cells.first() == cell }
     }
   }
+}
+
+// Every white cell is in one of the runs in each direction.
+pub proof fn Grid.lies_in_a_run(self, runs: [Run], cell: Size, direction: Direction) {
+  require @has_runs(runs), @is_white(cell)
+  claim any run in runs { run.direction == direction and run.cells.has(cell) }
+  decreases cell
+
+  if not @starts_run(cell, direction) { @lies_in_a_run(runs, cell - @step(direction), direction) }
 }
 
 pub fn Grid.runs(self) -> List<Run> {

@@ -25,6 +25,8 @@ pub fn Edition.caption(self) -> Text {
 
 // The same ride and seed always give the same puzzle.
 pub fn make(ride: Ride, seed: Int) -> Edition {
+  claim result.start.is_sound(result.puzzle)
+
   var rng = random.new(seed)
   loop {
     first = Draft.random(pattern.lay_out(ride, edit rng), edit rng) else continue
