@@ -15,6 +15,8 @@ pub type Draft {
 }
 
 pub fn Draft.new(take grid: Grid, take answer: Filling) -> Draft {
+  claim result.grid == old grid
+
   given = clues.of_filling(grid, answer)
   attempt = pencil.work(grid, given)
   Draft { grid, answer, clues: given, attempt }
@@ -22,6 +24,8 @@ pub fn Draft.new(take grid: Grid, take answer: Filling) -> Draft {
 
 // Fills the grid with random digits. Returns none if it comes to a cell with no digit left.
 pub fn Draft.random(grid: Grid, edit rng: Rng) -> Draft? {
+  claim if result is some(draft) { draft.grid == grid }
+
   var answer = List.filled(grid.size(), Digit(0))
   for cell in grid.white_cells() {
     answer[cell] = try rng.choice(free_digits(grid, answer, cell).list())
@@ -46,6 +50,8 @@ pub fn Draft.near(self, cells: [Size]) -> List<Size> {
 
 // Returns none if the cell's two runs already have every digit.
 pub fn Draft.with_other_digit(self, cell: Size, edit rng: Rng) -> Draft? {
+  claim if result is some(next) { next.grid == @grid }
+
   var answer = copy @answer
   answer[cell] = try rng.choice(free_digits(@grid, @answer, cell).list())
   Draft(@grid, answer)
@@ -53,6 +59,8 @@ pub fn Draft.with_other_digit(self, cell: Size, edit rng: Rng) -> Draft? {
 
 // Blocks only shorten runs, so the digits that are left still don't repeat.
 pub fn Draft.with_block(self, cell: Size) -> Draft? {
+  claim if result is some(next) { pattern.still_suits(@grid, next.grid) }
+
   grid = try pattern.with_block(@grid, cell)
   Draft(grid, List.filled_by(grid.size(), at => if grid.white[at] { @answer[at] } else { 0 }))
 }

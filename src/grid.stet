@@ -68,6 +68,7 @@ pub fn Grid.is_white(self, cell: Int) -> Bool { 0 <= cell < @white.size and @whi
 
 pub fn Grid.white_cells(self) -> List<Size> {
   claim every cell: Size { result.has(cell) == @is_white(cell) }
+  claim result == range_list(0, @size()).filter(cell => @is_white(cell))
 
   var cells = List<Size>()
   for cell, is_white in @white {

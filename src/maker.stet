@@ -26,6 +26,7 @@ pub fn Edition.caption(self) -> Text {
 // The same ride and seed always give the same puzzle.
 pub fn make(ride: Ride, seed: Int) -> Edition {
   claim result.start.is_sound(result.puzzle)
+  claim pattern.suits(result.puzzle.grid, ride)
 
   var rng = random.new(seed)
   loop {
@@ -42,8 +43,12 @@ pub fn make(ride: Ride, seed: Int) -> Edition {
 
 // Changes the draft near its trouble, until a reader could solve it without guessing.
 fn repair(take first: Draft, edit rng: Rng) -> Draft? {
+  claim if result is some(repaired) { pattern.still_suits((old first).grid, repaired.grid) }
+
   var draft = first, setbacks = 0
   for _ in 0..max_tries {
+    invariant pattern.still_suits((old first).grid, draft.grid)
+
     doubt = draft.attempt.doubt()
     if doubt == 0 { return draft }
 
@@ -60,6 +65,8 @@ fn repair(take first: Draft, edit rng: Rng) -> Draft? {
 
 // Tries other digits in the runs that pass through the trouble, and perhaps blocks right on it.
 fn propose(draft: Draft, with_blocks: Bool, edit rng: Rng) -> List<Draft> {
+  claim every change in result { pattern.still_suits(draft.grid, change.grid) }
+
   trouble = draft.trouble()
   nearby = draft.near(trouble)
   var changes = List<Draft>()

@@ -14,6 +14,7 @@ from itertools import combinations, permutations
 CELL = 48
 ACROSS, DOWN = (0, 1), (1, 0)
 SIDES = {"short": 7, "regular": 9, "long": 11}
+LONGEST_RUNS = {"short": 5, "regular": 6, "long": 7}
 
 
 def shapes(svg, kind, x="x", y="y"):
@@ -75,6 +76,17 @@ def solve_without_guessing(white, totals):
     return marks
 
 
+def check_pattern(ride, white, totals):
+    side = SIDES[ride]
+    assert white == {(side + 1 - row, side + 1 - column) for row, column in white}, "not symmetric"
+    assert is_connected(white), "not connected"
+    assert max(map(len, totals)) <= LONGEST_RUNS[ride], "a run is too long"
+    assert 64 <= 100 * len(white) // side**2 <= 76, "too few white cells, or too many"
+    for line in range(1, side + 1):
+        assert 2 * sum(row == line for row, _ in white) >= side, "a row is mostly blocks"
+        assert 2 * sum(column == line for _, column in white) >= side, "a column is mostly blocks"
+
+
 def check(ride, seed):
     command = [os.environ["PROGRAM"], "--ride", ride, "--seed", str(seed)]
     subprocess.run(command + ["--svg", "p.svg", "--key", "k.svg"], check=True, capture_output=True)
@@ -84,8 +96,7 @@ def check(ride, seed):
     assert read_puzzle(key, side) == (white, totals), "the key is for another puzzle"
     numbers = [shape for shape in puzzle.iter() if (shape.text or "").isdigit()]
     assert len(numbers) == len(totals), "the puzzle shows more than its totals"
-    assert white == {(side + 1 - row, side + 1 - column) for row, column in white}, "not symmetric"
-    assert is_connected(white), "not connected"
+    check_pattern(ride, white, totals)
 
     answer = {cell: {int(text)} for cell, _, text in shapes(key, "digit")}
     assert solve_without_guessing(white, totals) == answer, "the key isn't the only filling"
