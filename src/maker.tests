@@ -1,5 +1,6 @@
 import ./helpers { filling_of, fillings_by_trial, grid_of }
 import ./pencil
+import ./plain_reader
 
 test "a repair leaves one filling where there were several" {
   var rng = random.new(each(0..5))
@@ -20,13 +21,18 @@ test "blocks are proposed only for a draft that's stuck" {
 
 test "a puzzle needs no guess, lasts about its ride, and starts with a right digit" {
   set_time_limit(120s)
-  ride = each(Ride.short, Ride.regular)
+  (ride, minutes) = each((Ride.short, 10), (Ride.regular, 20), (Ride.long, 30))
   edition = make(ride, each(1..=3))
   puzzle = edition.puzzle
   attempt = pencil.work(puzzle.grid, puzzle.clues)
   expect puzzle.grid.side == ride.side and attempt.doubt() == 0
-  expect (attempt.seconds - 60 * ride.minutes).abs() <= 9 * ride.minutes
+  expect ride.minutes == minutes and (attempt.seconds - 60 * minutes).abs() <= 9 * minutes
   expect puzzle.answer[edition.start.cell] == edition.start.digit
+
+  reading = plain_reader.solve(puzzle.grid, puzzle.clues)
+  expect reading.marks.all(digits => digits.size == 1)
+  expect reading.marks.map(digits => digits[0]) == puzzle.answer.map(digit => Int(digit))
+  expect reading.seconds == attempt.seconds
 }
 
 test "a seed repeats its puzzle, and another seed gives another" {
