@@ -13,6 +13,9 @@ pub type Draft {
   pub readonly clues: List<Clue>,
   pub readonly attempt: Attempt,
 }
+  // The totals and the attempt are never left over from an earlier grid or answer.
+  claim @clues == clues.of_filling(@grid, @answer)
+  claim @attempt == pencil.work(@grid, @clues)
 
 pub fn Draft.new(take grid: Grid, take answer: Filling) -> Draft {
   claim result.grid == old grid

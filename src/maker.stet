@@ -2,6 +2,7 @@
 import random { Rng }
 import ./draft { Draft }
 import ./pattern
+import ./pencil { Attempt }
 import ./puzzle { Puzzle }
 import ./ride { Ride }
 import ./start { Start }
@@ -27,6 +28,8 @@ pub fn Edition.caption(self) -> Text {
 pub fn make(ride: Ride, seed: Int) -> Edition {
   claim result.start.is_sound(result.puzzle)
   claim pattern.suits(result.puzzle.grid, ride)
+  claim result.ride == ride and result.seed == seed
+  claim takes_one_ride(pencil.work(result.puzzle.grid, result.puzzle.clues), ride)
 
   var rng = random.new(seed)
   loop {
@@ -41,9 +44,16 @@ pub fn make(ride: Ride, seed: Int) -> Edition {
   }
 }
 
+// The simulated reader finishes, in a time that's within 15% of the ride.
+spec fn takes_one_ride(attempt: Attempt, ride: Ride) -> Bool {
+  ride_seconds = 60 * ride.minutes
+  attempt.doubt() == 0 and 100 * (attempt.seconds - ride_seconds).abs() <= 15 * ride_seconds
+}
+
 // Changes the draft near its trouble, until a reader could solve it without guessing.
 fn repair(take first: Draft, edit rng: Rng) -> Draft? {
   claim if result is some(repaired) { pattern.still_suits((old first).grid, repaired.grid) }
+  claim if result is some(repaired) { repaired.attempt.doubt() == 0 }
 
   var draft = first, setbacks = 0
   for _ in 0..max_tries {

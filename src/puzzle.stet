@@ -26,6 +26,7 @@ pub type Flaw = bad_layout | bad_digits | second_filling
 pub fn Puzzle.of(grid: Grid, answer: Filling) -> Puzzle {
   require answer.size == grid.size()
   claim if succeeds { result.grid == grid and result.answer == answer }
+  claim if succeeds { result.clues == clues.of_filling(grid, answer) }
 
   if not layout.passes(grid) { fail Flaw.bad_layout }
   given = clues.of_filling(grid, answer)
