@@ -135,3 +135,7 @@ spec fn are_noted(
     cell < crossings.size and crossings[cell].finds(given, cell, direction)
   }
 }
+
+pub spec fn fills_run(filling: [Digit], clue: Clue) -> Bool {
+  meets(filling, clue.run.cells, clue.total) and every cell in clue.run.cells { filling[cell] != 0 }
+}

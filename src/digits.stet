@@ -49,6 +49,22 @@ pub fn Digits.is_empty(self) -> Bool { @bits == 0 }
 
 pub fn Digits.size(self) -> Int { @bits.count_ones() }
 
+pub proof fn Digits.size_shows_if_alone(self, only: Digit) {
+  claim if @size() == 1 and @has(only) {
+    every digit: Digit { @has(digit) == (digit == only) }
+  }
+
+  claim if every digit: Digit {
+    if @has(digit) { digit == only }
+  } {
+    @size() <= 1 and (@is_empty() or @has(only))
+  }
+}
+
+pub proof fn Digits.equals_by_digits(self, other: Digits) {
+  claim if every digit: Digit { @has(digit) == other.has(digit) } { self == other }
+}
+
 pub fn Digits.total(self) -> Int {
   var total = 0
   for digit in 0..10 {
@@ -111,4 +127,8 @@ test "a set lists its digits in order" {
   expect set.total() == 11
   expect set.difference(Digits.only(2)).single() == 9
   expect set.intersection(Digits.only(3)).is_empty()
+}
+
+pub spec fn allows(marks: [Digits], filling: [Digit]) -> Bool {
+  filling.size == marks.size and every cell in 0..marks.size { marks[cell].has(filling[cell]) }
 }

@@ -16,12 +16,23 @@ pub type Draft {
   // The totals and the attempt are never left over from an earlier grid or answer.
   claim @clues == clues.of_filling(@grid, @answer)
   claim @attempt == pencil.work(@grid, @clues)
+  // A reader who's left in no doubt has the answer.
+  claim if clues.fits(@grid, @clues, @answer) and @attempt.doubt() == 0 {
+    @attempt.ends_with(@answer)
+  }
 
 pub fn Draft.new(take grid: Grid, take answer: Filling) -> Draft {
   claim result.grid == old grid
 
   given = clues.of_filling(grid, answer)
   attempt = pencil.work(grid, given)
+  prove if clues.fits(grid, given, answer) and attempt.doubt() == 0 {
+    attempt.ends_with(answer)
+  } by {
+    prove every clue in given { clues.fills_run(answer, clue) } by { prove grid.is_run(clue.run) }
+    attempt.is_solved_without_doubt(answer)
+  }
+
   Draft { grid, answer, clues: given, attempt }
 }
 

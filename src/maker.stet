@@ -29,6 +29,9 @@ pub fn make(ride: Ride, seed: Int) -> Edition {
   claim result.start.is_sound(result.puzzle)
   claim pattern.suits(result.puzzle.grid, ride)
   claim result.ride == ride and result.seed == seed
+
+  // The simulated reader reaches the answer from the printed totals, in about one ride.
+  claim pencil.work(result.puzzle.grid, result.puzzle.clues).ends_with(result.puzzle.answer)
   claim takes_one_ride(pencil.work(result.puzzle.grid, result.puzzle.clues), ride)
 
   var rng = random.new(seed)

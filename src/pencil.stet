@@ -1,8 +1,10 @@
 // Works a puzzle as a commuter would: one run at a time, the easiest first, and never by guessing.
 // That shows where a reader would get stuck, and roughly how long the puzzle takes.
-import ./clues { Clue }
+part proofs/pencil
+
+import ./clues { Clue, Filling, fills_run }
 import ./combinations
-import ./digits { Digits }
+import ./digits { Digit, Digits, allows }
 import ./grid { Grid }
 
 // These times are estimates. Only a look that strikes something out is counted, so they include
@@ -27,11 +29,30 @@ pub fn Attempt.open_cells(self) -> List<Size> {
 // How many wrong digits haven't been struck out. It's 0 when the puzzle is solved.
 pub fn Attempt.doubt(self) -> Int { @marks.sum(set => set.size() - 1) }
 
+// Whether every cell is left with the answer's digit and no other.
+pub spec fn Attempt.ends_with(self, answer: [Digit]) -> Bool {
+  @marks.size == answer.size and every cell, set in @marks { set == Digits.only(answer[cell]) }
+}
+
+pub proof fn Attempt.is_solved_without_doubt(self, answer: [Digit]) {
+  require allows(@marks, answer)
+  claim if @doubt() == 0 { @ends_with(answer) }
+
+  prove every cell, set in @marks {
+    set.size() >= 1 and (set.size() > 1 or set == Digits.only(answer[cell]))
+  }
+}
+
 // What the reader knows about one run.
 data Progress { combinations_left: Int, needs_a_look: Bool }
 
 // Some filling has to fit the clues.
 pub fn work(grid: Grid, given: [Clue]) -> Attempt {
+  // The reader never guesses: a digit that's struck out is in no filling that fits.
+  claim every filling: Filling {
+    if is_solution(grid, given, filling) { allows(result.marks, filling) }
+  }
+
   var marks =
     grid.white.map(is_white => if is_white { Digits.one_to_nine() } else { Digits.only(0) })
   var progress = given.map(clue => Progress {
@@ -42,10 +63,18 @@ pub fn work(grid: Grid, given: [Clue]) -> Attempt {
   var seconds = 0
   clues_at = clues.by_cell(grid, given)
   while easiest(progress) is some(index) {
+    invariant every filling: Filling {
+      if is_solution(grid, given, filling) { allows(marks, filling) }
+    }
+
     cells = given[index].run.cells
     finding = look_at(given[index], marks)
     var has_helped = false
     for at, cell in cells {
+      invariant every filling: Filling {
+        if is_solution(grid, given, filling) { allows(marks, filling) }
+      }
+
       if finding.marks[at] == marks[cell] { continue }
       has_helped = true
       marks[cell] = finding.marks[at]
@@ -62,6 +91,10 @@ pub fn work(grid: Grid, given: [Clue]) -> Attempt {
   }
 
   Attempt { marks, seconds }
+}
+
+spec fn is_solution(grid: Grid, given: [Clue], filling: [Digit]) -> Bool {
+  clues.fills(grid, filling) and every clue in given { fills_run(filling, clue) }
 }
 
 fn easiest(progress: [Progress]) -> Size? {
@@ -82,14 +115,62 @@ data Finding { marks: RunMarks, combinations_left: Int }
 
 // Keeps each mark that has a place in one of the run's combinations.
 fn look_at(clue: Clue, marks: [Digits]) -> Finding {
+  // It strikes out only what this one run rules out.
+  claim every filling: Filling {
+    if allows(marks, filling) and fills_run(filling, clue) {
+      keeps_run(result.marks, filling, clue)
+    }
+  }
+
   cells = clue.run.cells
   var finding = Finding { marks: [Digits.empty(); 9], combinations_left: 0 }
-  for combination in combinations.making(clue.total, cells.size) {
+  ways = combinations.making(clue.total, cells.size)
+  prove every filling: Filling {
+    if fills_run(filling, clue) { ways.has(combinations.digits_in(filling, cells)) }
+  } by {
+    combinations.none_is_missed(filling, cells, clue.total)
+  }
+
+  for index, combination in ways {
+    invariant every filling: Filling {
+      if allows(marks, filling)
+          and fills_run(filling, clue)
+          and ways[..index].has(combinations.digits_in(filling, cells)) {
+        keeps_run(finding.marks, filling, clue)
+      }
+    }
+
     var places = [Digits.empty(); 9]
-    for at, cell in cells { places[at] = marks[cell].intersection(combination) }
-    if not place(combination, edit places[..cells.size]) { continue }
+    for at, cell in cells {
+      invariant every done in 0..at { places[done] == marks[cells[done]].intersection(combination) }
+
+      places[at] = marks[cell].intersection(combination)
+    }
+
+    spec before = places[..cells.size]
+    is_possible = place(combination, edit places[..cells.size])
+    prove every filling: Filling {
+      if allows(marks, filling)
+          and fills_run(filling, clue)
+          and combination == combinations.digits_in(filling, cells) {
+        is_possible and keeps_run(places, filling, clue)
+      }
+    } by {
+      spec order = cells.map(cell => filling[cell])
+      prove is_order(order, combination, before)
+      prove is_possible and allows(places[..cells.size], order)
+    }
+
+    if not is_possible { continue }
     finding.combinations_left += 1
-    for at in 0..cells.size { finding.marks[at] = finding.marks[at].union(places[at]) }
+    spec earlier = finding.marks
+    for at in 0..cells.size {
+      invariant every i in 0..9 {
+        finding.marks[i] == if i < at { earlier[i].union(places[i]) } else { earlier[i] }
+      }
+
+      finding.marks[at] = finding.marks[at].union(places[at])
+    }
   }
 
   finding
@@ -99,11 +180,22 @@ fn look_at(clue: Clue, marks: [Digits]) -> Finding {
 // one cell is in no other, and a digit with only one place goes there. Returns false if a cell or a
 // digit is left out.
 fn place(combination: Digits, edit places: [Digits]) -> Bool {
+  claim every order: List<Digit> {
+    if is_order(order, combination, old places) { result and allows(places, order) }
+  }
+
   loop {
+    invariant every order: List<Digit> {
+      if is_order(order, combination, old places) { is_order(order, combination, places) }
+    }
+
     var written = Digits.empty(), seen = Digits.empty(), seen_twice = Digits.empty()
-    for set in places {
+    for at, set in places {
+      invariant is_tally(places[..at], written, seen, seen_twice)
+
       if set.is_empty() { return false }
       if set.size() == 1 {
+        proof nothing_is_written_twice(combination, places, at, written, seen, seen_twice)
         if not written.intersection(set).is_empty() { return false }
         written = written.union(set)
       }
@@ -112,10 +204,17 @@ fn place(combination: Digits, edit places: [Digits]) -> Bool {
       seen = seen.union(set)
     }
 
+    proof both_rules_hold(combination, places, written, seen, seen_twice)
     if seen != combination { return false }
 
+    spec before = places
     var has_changed = false
-    for edit set in places {
+    for at, edit set in places {
+      invariant every i in at..places.size { places[i] == before[i] }
+      invariant every order: List<Digit> {
+        if is_order(order, combination, before) { is_order(order, combination, places) }
+      }
+
       if set.size() == 1 { continue }
       only_here = set.difference(seen_twice)
       if only_here.size() > 1 { return false }

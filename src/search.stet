@@ -20,10 +20,6 @@ pub fn find_rival(grid: Grid, given: [Clue], answer: [Digit]) -> Filling? {
   find_rival_within(grid, given, answer, marks, List.filled(marks.size, Digits.empty()))
 }
 
-spec fn allows(marks: [Digits], filling: [Digit]) -> Bool {
-  filling.size == marks.size and every cell in 0..marks.size { marks[cell].has(filling[cell]) }
-}
-
 // `settled` is the marks as they were when every run was last looked at.
 fn find_rival_within(
   grid: Grid,
@@ -35,7 +31,7 @@ fn find_rival_within(
   claim if result is some(rival) { fits(grid, given, rival) and rival != answer }
   claim if result is none {
     every filling: Filling {
-      if fits(grid, given, filling) and allows(old marks, filling) { filling == answer }
+      if fits(grid, given, filling) and digits.allows(old marks, filling) { filling == answer }
     }
   }
 
@@ -58,8 +54,8 @@ fn find_rival_within(
 
   // This is why the search is complete: no filling falls between the two branches.
   prove every filling: Filling {
-    if allows(marks, filling) {
-      allows(with_digit, filling) or allows(without_digit, filling)
+    if digits.allows(marks, filling) {
+      digits.allows(with_digit, filling) or digits.allows(without_digit, filling)
     }
   }
 
@@ -79,15 +75,17 @@ fn narrowest_open_cell(marks: [Digits]) -> Size? {
 // Strikes out digits until no run rules out any more. Returns false if no filling is left.
 fn narrow(given: [Clue], edit marks: [Digits], settled: [Digits]) -> Bool {
   claim every filling: Filling {
-    if allows(old marks, filling) and meets_all(filling, given) {
-      result and allows(marks, filling)
+    if digits.allows(old marks, filling) and meets_all(filling, given) {
+      result and digits.allows(marks, filling)
     }
   }
 
   var seen = copy settled
   while seen != marks {
     invariant every filling: Filling {
-      if allows(old marks, filling) and meets_all(filling, given) { allows(marks, filling) }
+      if digits.allows(old marks, filling) and meets_all(filling, given) {
+        digits.allows(marks, filling)
+      }
     }
 
     before = copy marks
@@ -108,14 +106,16 @@ spec fn meets_all(filling: [Digit], given: [Clue]) -> Bool {
 
 fn narrow_run(cells: [Size], total: Int, edit marks: [Digits]) -> Bool {
   claim every filling: Filling {
-    if allows(old marks, filling) and meets(filling, cells, total) {
-      result and allows(marks, filling)
+    if digits.allows(old marks, filling) and meets(filling, cells, total) {
+      result and digits.allows(marks, filling)
     }
   }
 
   for at, cell in cells {
     invariant every filling: Filling {
-      if allows(old marks, filling) and meets(filling, cells, total) { allows(marks, filling) }
+      if digits.allows(old marks, filling) and meets(filling, cells, total) {
+        digits.allows(marks, filling)
+      }
     }
 
     marks[cell] = possible_digits(cells, total, marks, at)
@@ -129,7 +129,9 @@ fn narrow_run(cells: [Size], total: Int, edit marks: [Digits]) -> Bool {
 fn possible_digits(cells: [Size], total: Int, marks: [Digits], at: Size) -> Digits {
   require at < cells.size
   claim every filling: Filling {
-    if allows(marks, filling) and meets(filling, cells, total) { result.has(filling[cells[at]]) }
+    if digits.allows(marks, filling) and meets(filling, cells, total) {
+      result.has(filling[cells[at]])
+    }
   }
 
   var others = copy cells, possible = Digits.empty()
@@ -137,7 +139,7 @@ fn possible_digits(cells: [Size], total: Int, marks: [Digits], at: Size) -> Digi
 
   for digit in 0..10 {
     invariant every filling: Filling {
-      if allows(marks, filling) and meets(filling, cells, total) and filling[cell] < digit {
+      if digits.allows(marks, filling) and meets(filling, cells, total) and filling[cell] < digit {
         possible.has(filling[cell])
       }
     }
@@ -157,7 +159,7 @@ spec fn completes(filling: [Digit], cells: [Size], total: Int, used: Digits) -> 
 
 fn can_complete(cells: [Size], total: Int, marks: [Digits], used: Digits) -> Bool {
   claim every filling: Filling {
-    if allows(marks, filling) and completes(filling, cells, total, used) { result }
+    if digits.allows(marks, filling) and completes(filling, cells, total, used) { result }
   }
 
   cell = cells.first() else return total == 0
@@ -166,7 +168,7 @@ fn can_complete(cells: [Size], total: Int, marks: [Digits], used: Digits) -> Boo
   free = marks[cell].difference(used)
   for digit in 0..10 {
     invariant every filling: Filling {
-      if allows(marks, filling) and completes(filling, cells, total, used) {
+      if digits.allows(marks, filling) and completes(filling, cells, total, used) {
         filling[cell] >= digit
       }
     }

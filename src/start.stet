@@ -20,14 +20,10 @@ pub spec fn Start.is_sound(self, puzzle: Puzzle) -> Bool {
 // Every way to fill in just these two runs has this digit in the cell, whatever the rest hold.
 spec fn forces(across: Clue, down: Clue, cell: Size, digit: Digit) -> Bool {
   every filling: Filling {
-    if fills_run(filling, across) and fills_run(filling, down) {
+    if clues.fills_run(filling, across) and clues.fills_run(filling, down) {
       clues.digit_at(filling, cell) == digit
     }
   }
-}
-
-spec fn fills_run(filling: [Digit], clue: Clue) -> Bool {
-  meets(filling, clue.run.cells, clue.total) and every cell in clue.run.cells { filling[cell] != 0 }
 }
 
 // Of the cells whose totals share just one digit, returns the easiest to spot.
@@ -41,7 +37,7 @@ pub fn find(puzzle: Puzzle) -> Start? {
     where_they_cross(cell, across, down)
   })
 
-  prove every clue in puzzle.clues { fills_run(puzzle.answer, clue) } by {
+  prove every clue in puzzle.clues { clues.fills_run(puzzle.answer, clue) } by {
     prove puzzle.grid.is_run(clue.run)
   }
 
@@ -81,7 +77,7 @@ fn ways(clue: Clue) -> [Digits] { combinations.making(clue.total, clue.run.cells
 // The digits that are in some way of making the total.
 fn usable(clue: Clue) -> Digits {
   claim every filling: Filling {
-    if fills_run(filling, clue) {
+    if clues.fills_run(filling, clue) {
       every cell in clue.run.cells { result.has(filling[cell]) }
     }
   } by {
