@@ -12,18 +12,24 @@ from functools import cache
 from itertools import combinations, permutations
 
 CELL = 48
+TINT = "#ffeeaa"
 ACROSS, DOWN = (0, 1), (1, 0)
 SIDES = {"short": 7, "regular": 9, "long": 11}
 LONGEST_RUNS = {"short": 5, "regular": 6, "long": 7}
 
 
-def shapes(svg, kind, x="x", y="y"):
+def shapes(svg, kind, x="x", y="y", attribute="class"):
     """Yields the cell of each shape of a kind, the half that it's in, and its text."""
     for shape in svg.iter():
-        if shape.get("class") == kind:
+        if shape.get(attribute) == kind:
             row, down = divmod(int(shape.get(y)), CELL)
             column, right = divmod(int(shape.get(x)), CELL)
             yield (row, column), ACROSS if right > down else DOWN, shape.text
+
+
+def sentences(svg):
+    """The title, the caption and the notes under the grid."""
+    return [shape.text for shape in svg.findall("{*}text")]
 
 
 def moved(cell, direction, steps=1):
@@ -56,9 +62,17 @@ def is_connected(white):
 
 
 @cache
+def ways(total, length):
+    return [digits for digits in combinations(range(1, 10), length) if sum(digits) == total]
+
+
+def usable(total, length):
+    return set().union(*ways(total, length))
+
+
+@cache
 def orders(total, length):
-    sets = [digits for digits in combinations(range(1, 10), length) if sum(digits) == total]
-    return [order for digits in sets for order in permutations(digits)]
+    return [order for digits in ways(total, length) for order in permutations(digits)]
 
 
 def solve_without_guessing(white, totals):
@@ -87,6 +101,44 @@ def check_pattern(ride, white, totals):
         assert 2 * sum(column == line for _, column in white) >= side, "a column is mostly blocks"
 
 
+def reason(run, total):
+    """What the key should say about one total."""
+    subject = f"{total} {'across' if run[1] == moved(run[0], ACROSS) else 'down'} in {len(run)} cells"
+    digits = [str(digit) for digit in sorted(usable(total, len(run)))]
+    if len(ways(total, len(run))) == 1:
+        return f"{subject} must be {' + '.join(digits)}."
+    return f"{subject} can only use {', '.join(digits[:-1])} and {digits[-1]}."
+
+
+def check_start(key, white, totals, answer):
+    def runs_at(cell):
+        """The run across, and then the run down."""
+        return sorted((run for run in totals if cell in run), key=lambda run: run[1][0] - run[0][0])
+
+    def shared(cell):
+        return set.intersection(*(usable(totals[run], len(run)) for run in runs_at(cell)))
+
+    def effort(cell):
+        runs = runs_at(cell)
+        return sum(len(ways(totals[run], len(run))) for run in runs), sum(map(len, runs))
+
+    [(start, _, _)] = shapes(key, "start", "cx", "cy")
+    assert shared(start) == answer[start], "the start doesn't follow from its two totals"
+    least = min(effort(cell) for cell in white if len(shared(cell)) == 1)
+    assert effort(start) == least, "there's an easier place to start"
+
+    across, down = runs_at(start)
+    tinted = {cell for cell, _, _ in shapes(key, TINT, attribute="fill")}
+    assert tinted == set(across + down), "the tint isn't on the start's two runs"
+    [digit] = answer[start]
+    assert sentences(key)[2:] == [
+        "A good place to start is the circled cell.",
+        reason(across, totals[across]),
+        reason(down, totals[down]),
+        f"They share only the {digit}, so it goes where they cross.",
+    ], "the key's reasons are wrong"
+
+
 def check(ride, seed):
     command = [os.environ["PROGRAM"], "--ride", ride, "--seed", str(seed)]
     subprocess.run(command + ["--svg", "p.svg", "--key", "k.svg"], check=True, capture_output=True)
@@ -101,9 +153,7 @@ def check(ride, seed):
     answer = {cell: {int(text)} for cell, _, text in shapes(key, "digit")}
     assert solve_without_guessing(white, totals) == answer, "the key isn't the only filling"
 
-    [(start, _, _)] = shapes(key, "start", "cx", "cy")
-    first, second = (set().union(*orders(totals[run], len(run))) for run in totals if start in run)
-    assert first & second == answer[start], "the start doesn't follow from its two totals"
+    check_start(key, white, totals, answer)
 
 
 for ride in SIDES:
