@@ -1,5 +1,5 @@
 // These tests run the real main on a simulated machine.
-import server/scenarios { read_file, run_command }
+import server/scenarios { read_file, run_command, write_file }
 
 fn with_tool(scene: fn()) { scenarios.run(main, autostart: false, scene) }
 
@@ -56,5 +56,15 @@ test "the key never takes the puzzle's place" with scenarios {
     run = run_command("--ride short --seed 7 --svg p.svg --key ./p.svg")
     expect run.exit_code == 2 and run.stderr.contains("name one file")
     expect read_file("p.svg") is some(svg) and not svg.contains("class='digit'")
+  })
+}
+
+test "a picture replaces a longer file of that name" with scenarios {
+  option = each("--svg", "--key")
+  with_tool(() => {
+    write_file("old.svg", "yesterday".repeat(10_000))
+    expect run_command("--ride short --seed 7 {option} old.svg").exit_code == 0
+    expect run_command("--ride short --seed 7 {option} new.svg").exit_code == 0
+    expect read_file("old.svg") == read_file("new.svg")
   })
 }

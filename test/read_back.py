@@ -1,10 +1,11 @@
 #!/usr/bin/env python3
-"""Reads the built program's pictures as a reader would, and checks every rule on them.
+"""Reads the built program's text and pictures as a reader would, and checks every rule on them.
 
 It shares no code with the program, and has a solver of its own. An argument sets how many seeds
 to try for each ride.
 """
 import os
+import re
 import subprocess
 import sys
 import xml.etree.ElementTree as xml
@@ -15,7 +16,13 @@ CELL = 48
 TINT = "#ffeeaa"
 ACROSS, DOWN = (0, 1), (1, 0)
 SIDES = {"short": 7, "regular": 9, "long": 11}
+MINUTES = {"short": 10, "regular": 20, "long": 30}
 LONGEST_RUNS = {"short": 5, "regular": 6, "long": 7}
+RULES = [
+    "Put a digit from 1 to 9 in each white cell.",
+    "Each run adds up to the total to its left or above it.",
+    "No digit repeats in a run. You never need to guess.",
+]
 
 
 def shapes(svg, kind, x="x", y="y", attribute="class"):
@@ -36,12 +43,42 @@ def moved(cell, direction, steps=1):
     return cell[0] + steps * direction[0], cell[1] + steps * direction[1]
 
 
-def read_puzzle(svg, side):
-    """Returns the white cells, and the total of each run, which is a tuple of cells."""
+def light_halves(svg):
+    """Yields the cell of each triangle, and whether it's the half for across or for down."""
+    outlines = {f"h{CELL}v{CELL}": ACROSS, f"v{CELL}h{CELL}": DOWN}
+    for path in svg.findall(".//{*}path"):
+        if match := re.fullmatch(r"M(\d+) (\d+)(.*)z", path.get("d")):
+            yield (int(match[2]) / CELL, int(match[1]) / CELL), outlines[match[3]]
+
+
+def read_picture(svg, side):
     square = {(row, column) for row in range(side + 1) for column in range(side + 1)}
     white = square - {cell for cell, _, _ in shapes(svg, "block")}
+    labels = list(shapes(svg, "total"))
+    assert set(light_halves(svg)) == {label[:2] for label in labels}, "a corner is split wrongly"
+    return read_puzzle(white, labels)
+
+
+def read_text(lines, side):
+    rows = [line[1:-1].split("|") for line in lines[1::2]]
+    assert lines[::2] == (side + 2) * ["+" + (side + 1) * "-----+"], "the text's lines are wrong"
+    assert list(map(len, rows)) == (side + 1) * [side + 1], "the text isn't square"
+    white, labels = set(), []
+    for row, squares in enumerate(rows):
+        for column, square in enumerate(squares):
+            assert len(square) == 5, "the text's columns don't line up"
+            if square.isspace():
+                white.add((row, column))
+            elif square != "#####":
+                halves = zip((DOWN, ACROSS), square.split("\\"))
+                labels += [((row, column), way, text) for way, text in halves if text != "##"]
+    return read_puzzle(white, labels)
+
+
+def read_puzzle(white, labels):
+    """Returns the white cells, and the total of each run, which is a tuple of cells."""
     totals = {}
-    for corner, direction, text in shapes(svg, "total"):
+    for corner, direction, text in labels:
         run = []
         while moved(corner, direction, len(run) + 1) in white:
             run.append(moved(corner, direction, len(run) + 1))
@@ -141,11 +178,18 @@ def check_start(key, white, totals, answer):
 
 def check(ride, seed):
     command = [os.environ["PROGRAM"], "--ride", ride, "--seed", str(seed)]
-    subprocess.run(command + ["--svg", "p.svg", "--key", "k.svg"], check=True, capture_output=True)
+    printed = subprocess.check_output(command + ["--svg", "p.svg", "--key", "k.svg"], text=True)
     puzzle, key, side = xml.parse("p.svg"), xml.parse("k.svg"), SIDES[ride]
 
-    white, totals = read_puzzle(puzzle, side)
-    assert read_puzzle(key, side) == (white, totals), "the key is for another puzzle"
+    lines = printed.splitlines()
+    caption = f"No. {seed}, {ride} ride, about {MINUTES[ride]} minutes"
+    assert lines[:3] == ["Cross Sums", caption, ""], "the text's heading is wrong"
+    assert sentences(key)[:2] == ["Cross Sums: the key", caption], "the key's heading is wrong"
+    assert sentences(puzzle) == ["Cross Sums", caption] + RULES, "the puzzle's words are wrong"
+
+    white, totals = read_picture(puzzle, side)
+    assert read_picture(key, side) == (white, totals), "the key is for another puzzle"
+    assert read_text(lines[3:], side) == (white, totals), "the text is another puzzle"
     numbers = [shape for shape in puzzle.iter() if (shape.text or "").isdigit()]
     assert len(numbers) == len(totals), "the puzzle shows more than its totals"
     check_pattern(ride, white, totals)
