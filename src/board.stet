@@ -45,6 +45,7 @@ fn totals_by_cell(puzzle: Puzzle) -> List<Totals> {
     grid.is_run(clue.run) and 0 <= corner_of(grid, clue) < grid.size()
   }
 
+  // A total is never written over by a different one.
   prove every a in puzzle.clues {
     every b in puzzle.clues {
       if a.run.direction == b.run.direction and a.run.cells[0] == b.run.cells[0] {
@@ -57,7 +58,6 @@ fn totals_by_cell(puzzle: Puzzle) -> List<Totals> {
 
   var totals = List.filled(grid.size(), Totals {})
   for index, clue in puzzle.clues {
-    invariant totals.size == grid.size()
     invariant every done in puzzle.clues[..index] {
       totals[corner_of(grid, done)].toward(done.run.direction) == done.total
     }

@@ -93,19 +93,11 @@ pub fn by_cell(grid: Grid, given: [Clue]) -> List<Crossing> {
 
   var crossings = List.filled(grid.size(), Crossing { across: 0, down: 0 })
   for index, clue in given {
-    invariant crossings.size == grid.size()
     invariant every done in given[..index] {
       are_noted(crossings, given, done.run.cells, done.run.direction)
     }
 
-    for at, cell in clue.run.cells {
-      invariant crossings.size == grid.size()
-      invariant every done in given[..index] {
-        are_noted(crossings, given, done.run.cells, done.run.direction)
-      }
-
-      invariant are_noted(crossings, given, clue.run.cells[..at], clue.run.direction)
-
+    for cell in clue.run.cells {
       match clue.run.direction {
         :across => crossings[cell].across = index
         :down => crossings[cell].down = index

@@ -29,7 +29,6 @@ pub fn Draft.new(take grid: Grid, take answer: Filling) -> Draft {
   prove if clues.fits(grid, given, answer) and attempt.doubt() == 0 {
     attempt.ends_with(answer)
   } by {
-    prove every clue in given { clues.fills_run(answer, clue) } by { prove grid.is_run(clue.run) }
     attempt.is_solved_without_doubt(answer)
   }
 

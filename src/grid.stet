@@ -91,13 +91,13 @@ pub spec fn Grid.is_run(self, run: Run) -> Bool {
     and not @is_white(run.cells[run.cells.size - 1] + step)
 }
 
+// A run is settled by its first cell and its direction.
 pub proof fn Grid.one_run_starts_here(self, a: Run, b: Run) {
   require @is_run(a) and @is_run(b)
   claim if a.direction == b.direction and a.cells[0] == b.cells[0] { a.cells == b.cells }
 
   if a.direction == b.direction and a.cells[0] == b.cells[0] {
     prove every i in 0..min(a.cells.size, b.cells.size) { a.cells[i] == b.cells[i] }
-    prove a.cells.size == b.cells.size
   }
 }
 
@@ -131,6 +131,7 @@ pub fn Grid.runs(self) -> List<Run> {
 
   var runs = List<Run>()
   for cell in 0..@size() {
+    // Every run that starts before this cell has been listed.
     invariant @covers(runs, :across, cell) and @covers(runs, :down, cell)
 
     if @starts_run(cell, :across) { runs.push(@run_from(cell, :across)) }

@@ -60,8 +60,6 @@ fn repair(take first: Draft, edit rng: Rng) -> Draft? {
 
   var draft = first, setbacks = 0
   for _ in 0..max_tries {
-    invariant pattern.still_suits((old first).grid, draft.grid)
-
     doubt = draft.attempt.doubt()
     if doubt == 0 { return draft }
 

@@ -71,10 +71,6 @@ pub fn work(grid: Grid, given: [Clue]) -> Attempt {
     finding = look_at(given[index], marks)
     var has_helped = false
     for at, cell in cells {
-      invariant every filling: Filling {
-        if is_solution(grid, given, filling) { allows(marks, filling) }
-      }
-
       if finding.marks[at] == marks[cell] { continue }
       has_helped = true
       marks[cell] = finding.marks[at]
@@ -141,11 +137,7 @@ fn look_at(clue: Clue, marks: [Digits]) -> Finding {
     }
 
     var places = [Digits.empty(); 9]
-    for at, cell in cells {
-      invariant every done in 0..at { places[done] == marks[cells[done]].intersection(combination) }
-
-      places[at] = marks[cell].intersection(combination)
-    }
+    for at, cell in cells { places[at] = marks[cell].intersection(combination) }
 
     spec before = places[..cells.size]
     is_possible = place(combination, edit places[..cells.size])
@@ -163,14 +155,7 @@ fn look_at(clue: Clue, marks: [Digits]) -> Finding {
 
     if not is_possible { continue }
     finding.combinations_left += 1
-    spec earlier = finding.marks
-    for at in 0..cells.size {
-      invariant every i in 0..9 {
-        finding.marks[i] == if i < at { earlier[i].union(places[i]) } else { earlier[i] }
-      }
-
-      finding.marks[at] = finding.marks[at].union(places[at])
-    }
+    for at in 0..cells.size { finding.marks[at] = finding.marks[at].union(places[at]) }
   }
 
   finding
@@ -191,6 +176,7 @@ fn place(combination: Digits, edit places: [Digits]) -> Bool {
 
     var written = Digits.empty(), seen = Digits.empty(), seen_twice = Digits.empty()
     for at, set in places {
+      // Both rules rest on this tally.
       invariant is_tally(places[..at], written, seen, seen_twice)
 
       if set.is_empty() { return false }

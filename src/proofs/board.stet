@@ -7,26 +7,14 @@ proof fn solving_is_fitting(board: Board, grid: Grid, given: [Clue], filling: Fi
   claim solves(board, filling) == clues.fits(grid, given, filling)
 
   prove every clue in given {
-    grid.is_run(clue.run) and 0 <= corner_of(grid, clue) < grid.size()
-  }
-
-  prove every clue in given {
     whites_after(board, corner_of(grid, clue), grid.step(clue.run.direction)) == clue.run.cells
   } by {
     run_is_read_off(board, grid, clue.run, 0)
   }
 
-  if solves(board, filling) {
-    prove clues.fills(grid, filling)
-    prove every clue in given { clues.meets(filling, clue.run.cells, clue.total) } by {
-      prove meets_corner(board, filling, corner_of(grid, clue))
-    }
-  }
-
   if clues.fits(grid, given, filling) {
     prove every cell in 0..filling.size { meets_corner(board, filling, cell) } by {
       prove are_given(totals_at(board, cell), cell, grid, given)
-      prove totals_at(board, cell).toward(:across) == totals_at(board, cell).across
       prove totals_at(board, cell).toward(:down) == totals_at(board, cell).down
     }
   }
@@ -40,11 +28,5 @@ proof fn run_is_read_off(board: Board, grid: Grid, run: Run, from: Size) {
 
   decreases run.cells.size - from
 
-  prove square_at(board, run.cells[from]) is :white
-  if from + 1 < run.cells.size {
-    run_is_read_off(board, grid, run, from + 1)
-  } else {
-    prove square_at(board, run.cells[from] + step) is not :white
-    prove whites_after(board, run.cells[from], step).size == 0
-  }
+  if from + 1 < run.cells.size { run_is_read_off(board, grid, run, from + 1) }
 }

@@ -27,6 +27,4 @@ proof fn line_ends_with_its_run(grid: Grid, line: Run, run: Run, at: Size) {
   prove every i in 0..line.cells.size {
     at + i < run.cells.size and run.cells[at + i] == line.cells[i]
   }
-
-  prove run.cells[at + line.cells.size - 1] == line.cells[line.cells.size - 1]
 }

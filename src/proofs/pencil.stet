@@ -22,6 +22,8 @@ spec fn is_order(order: [Digit], combination: Digits, places: [Digits]) -> Bool 
     }
 }
 
+// `seen` is the digits that have a place. Each one in `written` has a cell to itself, and each one
+// with two places is in `seen_twice`.
 spec fn is_tally(places: [Digits], written: Digits, seen: Digits, seen_twice: Digits) -> Bool {
   (every digit: Digit {
     seen.has(digit) == any set in places { set.has(digit) }
@@ -55,7 +57,6 @@ proof fn nothing_is_written_twice(
   } by {
     written_digits_are_right(places, order)
     prove not written.has(order[at])
-    written.intersection(places[at]).equals_by_digits(Digits.empty())
   }
 }
 
@@ -65,8 +66,6 @@ proof fn written_digits_are_right(places: [Digits], order: [Digit]) {
     if set.size() == 1 {
       every digit: Digit { set.has(digit) == (digit == order[at]) }
     }
-  } by {
-    set.size_shows_if_alone(order[at])
   }
 }
 
@@ -90,8 +89,6 @@ proof fn both_rules_hold(
         if set.size() != 1 { not written.has(order[at]) }
       }
     }
-  } by {
-    written_digits_are_right(places, order)
   }
 
   claim every order: List<Digit> {
