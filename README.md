@@ -28,9 +28,36 @@ Every puzzle goes through a complete check before it's printed (`Puzzle.of` in s
 - The white cells are connected, and no run is a single cell.
 - The pattern of blocks is the same after a half turn.
 
+The board is the squares and totals that the text and both pictures are drawn from (src/board.stet). It's proved that:
+
+- It has just the puzzle's white cells, each run's total in the corner before that run, and no other number.
+- Read by itself, it's solved by the answer and by nothing else.
+
+For the place to start (src/start.stet), it's proved that:
+
+- It's a white cell, the two totals that are named are those of its runs, and its digit is the answer's.
+- Every way of filling in just those two runs puts that digit there.
+- The combinations that are listed for a total are all the sets of digits that make it, and no others.
+
+A simulated reader (src/pencil.stet) looks at one run at a time. It's proved that a look strikes out only digits which that run rules out, given the pencil marks so far, and that the reader never loses a digit of a filling that fits.
+
+## What's checked on every run
+
+The maker tests its patterns and drafts, and throws away those that fail. It's proved that none gets past those checks, even through a later repair, so every puzzle that it returns (`make` in src/maker.stet) has all of these:
+
+- It's the size for its ride, and no run is longer than src/ride.stet allows.
+- At least 64% and under 77% of the pattern is white, and so is at least half of each row and column.
+- The simulated reader, given only the pattern and the totals, ends with the answer's digit in every cell.
+- The seconds that this reader counts are within 15% of the ride. The counting itself is only tested.
+
 ## What's only tested
 
-- That the text and the pictures show that puzzle, and that only the key shows its digits. test/read_back.py reads the saved pictures, and solves them with code of its own.
-- That no guess is needed, and that the circled cell follows from its two totals alone.
+The proofs stop at the board, the answer and the place to start. They cover the runs of the program that finish, and don't rule out a panic.
+
+- That the text and the pictures show that board, and that only the key shows the digits. test/read_back.py reads all three back, for six puzzles of each ride, and solves them with code of its own.
+- That the key circles the place to start, tints its runs and words the reasons rightly, and that no place is easier.
+- That the simulated reader does nothing but those looks, so that no guess is needed, and that it counts its seconds rightly. It's compared with counts made by hand, and on all three rides with a plain version (src/plain_reader.tests).
+- The sizes, longest runs and minutes in src/ride.stet, the options, the exit codes and the saving of files.
 - That the maker finishes. It starts again until it has a puzzle, with no limit.
-- That a puzzle's estimated time is within 15% of its ride. The estimate counts the steps of a simulated reader (src/pencil.stet), and hasn't been compared with real people.
+
+The estimated times haven't been compared with real people.
