@@ -41,7 +41,7 @@ For the place to start (src/start.stet), it's proved that:
 
 A simulated reader (src/pencil.stet) looks at one run at a time. It's proved that a look strikes out only digits which that run rules out, given the pencil marks so far, and that the reader never loses a digit of a filling that fits.
 
-## What's checked on every run
+## What's checked each time a puzzle is made
 
 The maker tests its patterns and drafts, and throws away those that fail. It's proved that none gets past those checks, even through a later repair, so every puzzle that it returns (`make` in src/maker.stet) has all of these:
 
@@ -52,7 +52,7 @@ The maker tests its patterns and drafts, and throws away those that fail. It's p
 
 ## What's only tested
 
-The proofs stop at the board, the answer and the place to start. They cover the runs of the program that finish, and don't rule out a panic.
+The proofs stop at the board, the answer and the place to start. They're about the puzzles that get made, and don't rule out a panic.
 
 - That the text and the pictures show that board, and that only the key shows the digits. test/read_back.py reads all three back, for six puzzles of each ride, and solves them with code of its own.
 - That the key circles the place to start, tints its runs and words the reasons rightly, and that no place is easier.
