@@ -30,3 +30,10 @@ expect_exit 2 "$PROGRAM" --ride forever
 
 expect_exit 0 "$PROGRAM" --help
 expect_text out usage
+
+# A picture can go to another program, such as one that makes a PDF of it.
+for option in --svg --key; do
+  expect_exit 0 "$PROGRAM" --ride short --seed 7 "$option" saved.svg
+  "$PROGRAM" --ride short --seed 7 "$option" /dev/fd/3 3>&1 > out | cat > piped.svg
+  cmp saved.svg piped.svg
+done
