@@ -21,11 +21,14 @@ Options is cli.Cli {
   ride as "--ride", seed as "--seed N", svg as "--svg FILE", key as "--key FILE"
 }
 
+// The path may be a pipe.
+fn save(path: Path, svg: Str) { io.save_or_print(path, add => add(svg)) }
+
 fn run(options: Options) {
   edition = maker.make(options.ride, options.seed else Random.below(random_seeds))
   squares = board.of(edition.puzzle)
   if options.svg is some(file) {
-    io.save(file.path(), picture.puzzle(squares, edition.caption()))
+    save(file.path(), picture.puzzle(squares, edition.caption()))
   }
 
   if options.key is some(file) {
@@ -34,7 +37,7 @@ fn run(options: Options) {
       fail cli.invalid("cross-sums", "--svg and --key name one file, so the key wasn't saved")
     }
 
-    io.save(file.path(), picture.key(edition))
+    save(file.path(), picture.key(edition))
   }
 
   io.write_stdout("Cross Sums\n{edition.caption()}\n\n{board.text(squares)}")
