@@ -37,3 +37,8 @@ for option in --svg --key; do
   "$PROGRAM" --ride short --seed 7 "$option" /dev/fd/3 3>&1 > out | cat > piped.svg
   cmp saved.svg piped.svg
 done
+
+# A picture that's printed is the same as one that's saved.
+expect_exit 0 "$PROGRAM" --ride short --seed 7 --svg saved.svg
+expect_exit 0 "$PROGRAM" --ride short --seed 7 --svg /dev/stdout
+cmp saved.svg out
