@@ -18,6 +18,6 @@
 - No run is longer than 5 cells on a short ride, 6 on a regular one, or 7 on a long one.
 - About two thirds to three quarters of the pattern is white, and at least half of each row and column.
 - Of the places to start, the key marks the one whose totals have the fewest combinations, and then the shortest runs.
-- The text is printed even when pictures are saved, but not if saving one fails.
+- The text is printed even when pictures are saved, but not if saving one fails, or if one goes to standard output.
 - A picture replaces any file of that name. If `--svg` and `--key` name one file, it gets the puzzle, and the key is refused with exit code 2.
 - A seed repeats its puzzle only in the same version of the program, since any change to the maker changes its choices.

@@ -24,6 +24,10 @@ Options is cli.Cli {
 // The path may be a pipe.
 fn save(path: Path, svg: Str) { io.save_or_print(path, add => add(svg)) }
 
+fn is_standard_output(output: Path?) -> Bool {
+  output is some(path) and io.is_same_file(path, "/dev/stdout")
+}
+
 fn run(options: Options) {
   edition = maker.make(options.ride, options.seed else Random.below(random_seeds))
   squares = board.of(edition.puzzle)
@@ -40,6 +44,8 @@ fn run(options: Options) {
     save(file.path(), picture.key(edition))
   }
 
+  // Text after a picture would spoil it.
+  if is_standard_output(options.svg?.path()) or is_standard_output(options.key?.path()) { return }
   io.write_stdout("Cross Sums\n{edition.caption()}\n\n{board.text(squares)}")
 }
 
