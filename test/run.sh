@@ -42,3 +42,17 @@ done
 expect_exit 0 "$PROGRAM" --ride short --seed 7 --svg saved.svg
 expect_exit 0 "$PROGRAM" --ride short --seed 7 --svg /dev/stdout
 cmp saved.svg out
+
+# Tomorrow's paper prints today's key from its number, perhaps after an update. If a change to the
+# maker has to alter these puzzles, tell the paper first, so that it can save the keys that it owes.
+expect_checksum() {
+  expect_exit 0 "$PROGRAM" --ride "$1" --seed "$2"
+  [ "$(cksum < out)" = "$3" ] || { echo "No. $2, $1 ride, is now another puzzle"; exit 1; }
+}
+
+expect_checksum short 1 '3158148367 898'
+expect_checksum short 20270106 '3587688744 905'
+expect_checksum regular 1 '3193118401 1352'
+expect_checksum regular 20270106 '358410013 1359'
+expect_checksum long 1 '2551934322 1897'
+expect_checksum long 20270106 '3048048305 1904'
