@@ -4,6 +4,9 @@
 - **How long is a train ride?** The spec doesn't say. We take it as 20 minutes, and also offer 10 and 30. The seconds that src/pencil.stet allows for each step are our guess, so the paper should time a few readers.
 - **What is "the key"?** We read it as the answer key, a second picture with the digits filled in, and not as a legend on the puzzle. So the puzzle itself shows only totals.
 - **Which symmetry?** A crossword's: the pattern is the same after a half turn. The top row and left column only hold totals, and aren't part of the pattern.
+- **Must a number keep its puzzle after an update?** We don't promise it, since any change to the maker changes its choices. The key made after such an update would have the right caption and the wrong grid, so it's safest to save the key with its puzzle. The alternative is to print a version in the caption.
+- **May a puzzle come round again?** With no `--seed`, the number is one of a million, and none is remembered. A daily paper has a 6% chance of a repeat in its first year, and 45% in three years. Using the date as the seed avoids a repeated number. Short rides also reuse their patterns: 5,000 different puzzles had 102 patterns, and the commonest was in 1 of 21.
+- **Should the two pictures be saved together or not at all?** They're saved in turn. If the key can't be saved, the exit code is 1, but the new puzzle is left beside any old key.
 
 ## Rules that must always hold
 1. A printed puzzle has exactly one filling, and it's the one in the key.
@@ -20,4 +23,3 @@
 - Of the places to start, the key marks the one whose totals have the fewest combinations, and then the shortest runs.
 - The text is printed even when pictures are saved, but not if saving one fails, or if one goes to standard output.
 - A picture replaces any file of that name. If `--svg` and `--key` name one file, it gets the puzzle, and the key is refused with exit code 2.
-- A seed repeats its puzzle only in the same version of the program, since any change to the maker changes its choices.

@@ -13,13 +13,13 @@ Build it with `stet release`, which writes out/main.
 | Option | What it does |
 |-|-|
 | `--ride NAME` | `short` is 7 by 7 cells and about 10 minutes, `regular` (the default) 9 by 9 and 20, `long` 11 by 11 and 30 |
-| `--seed N` | Sets the puzzle's number. With the same ride it gives the same puzzle, so tomorrow's paper can print today's key. It's random if left out, and is printed under the title |
+| `--seed N` | Sets the puzzle's number. With the same ride and version of the program it gives the same puzzle, so tomorrow's paper can print today's key. It's random if left out, and is printed under the title |
 | `--svg FILE` | Saves the puzzle as a picture, with the totals in split corner cells |
 | `--key FILE` | Saves the answer as a picture, circles a good place to start, and says why |
 
 A FILE may be a pipe. With `/dev/stdout`, the picture is printed in place of the text.
 
-In the text, `17\ 5` is a corner with a total of 17 down and 5 across. The exit code is 1 if a file can't be saved, and 2 for a wrong option. Most puzzles take under a second to make, and the slowest of 600 long ones took 6 seconds.
+In the text, `17\ 5` is a corner with a total of 17 down and 5 across. The exit code is 1 if a file can't be saved, and 2 for a wrong option. Most puzzles take under a second to make, and the slowest of 1,200 long ones took 10 seconds.
 
 ## What's proved
 
@@ -59,7 +59,9 @@ The proofs stop at the board, the answer and the place to start. They're about t
 - That the text and the pictures show that board, and that only the key shows the digits. test/read_back.py reads all three back, for six puzzles of each ride, and solves them with code of its own.
 - That the key circles the place to start, tints its runs and words the reasons rightly, and that no place is easier.
 - That the simulated reader does nothing but those looks, so that no guess is needed, and that it counts its seconds rightly. It's compared with counts made by hand, and on all three rides with a plain version (src/plain_reader.tests).
-- The sizes, longest runs and minutes in src/ride.stet, the options, the exit codes and the saving of files.
+- The sizes, longest runs and minutes in src/ride.stet, the options, the exit codes and the saving of files. test/outputs.py sends the pictures to files, links and pipes.
+- That a number keeps its puzzle. test/run.sh notices if any of six puzzles changes.
+- That the maker's changes of digits and blocks are near the ambiguity.
 - That the maker finishes. It starts again until it has a puzzle, with no limit.
 
 The estimated times haven't been compared with real people.
