@@ -1,7 +1,22 @@
 // These tests run the real main on a simulated machine.
-import server/scenarios { read_file, run_command, write_file }
+import server/scenarios { main_host, read_file, run_command, write_file }
 
 fn with_tool(scene: fn()) { scenarios.run(main, autostart: false, scene) }
+
+fn all_files() -> Map<Text, List<u8>> { main_host().edit_disk(disk => copy disk.files) }
+
+fn write_old_pictures() {
+  write_file("p.svg", "old puzzle")
+  write_file("k.svg", "old key")
+}
+
+// Expects the command to fail with these words, to print nothing and to change no file.
+fn expect_harmless_failure(options: Str, exit_code: Int, words: Str) {
+  before = all_files()
+  run = run_command("--ride short --seed 2 {options}")
+  expect run.exit_code == exit_code and run.stdout == "" and run.stderr.contains(words)
+  expect all_files() == before
+}
 
 test "it prints the puzzle that the options name" with scenarios {
   with_tool(() => {
@@ -67,4 +82,17 @@ test "a picture replaces a longer file of that name" with scenarios {
     expect run_command("--ride short --seed 7 {option} new.svg").exit_code == 0
     expect read_file("old.svg") == read_file("new.svg")
   })
+}
+
+test "two names for one file leave it as it was" with scenarios {
+  with_tool(() => {
+    write_old_pictures()
+    expect_harmless_failure("--svg k.svg --key ./k.svg", 2, "name one file")
+  })
+}
+
+test "standard output can't take both pictures, and gets neither" with scenarios {
+  with_tool(
+    () => expect_harmless_failure("--svg /dev/stdout --key /dev/stdout", 2, "name one file")
+  )
 }
