@@ -1,0 +1,61 @@
+#!/usr/bin/env python3
+"""Tries pairs of places for the two pictures, on a real disk and with real pipes.
+
+A run that fails has to leave the whole folder as it was, and send nothing anywhere.
+"""
+import os
+import subprocess
+import tempfile
+from itertools import product
+from pathlib import Path
+
+SETUP = """
+mkdir -p sub/deep; echo old > old; : > stdout; mkfifo fifo
+ln old hard; ln -s fifo to-fifo; ln -s /dev/stdout to-stdout; ln -s sub/deep to-deep
+for name in old new; do
+  ln -s $name to-$name; ln -s ../to-$name sub/$name; ln -s "$PWD/$name" full-$name
+done
+"""
+
+
+def state(folder):
+    """Each name's identity, mode and contents, so even a file that's been put back differs."""
+    def describe(path):
+        stat = path.lstat()
+        is_plain = path.is_file() and not path.is_symlink()
+        return stat.st_ino, stat.st_mode, is_plain and path.read_bytes()
+
+    return {path: describe(path) for path in Path(folder).rglob("*")}
+
+
+def expect_harmless_failure(options, exit_code, words):
+    """The options are a shell's words, so they can redirect. Standard output begins as a pipe."""
+    with tempfile.TemporaryDirectory(dir=".") as folder:
+        subprocess.run(["sh", "-ec", SETUP], cwd=folder, check=True)
+        fifo = os.open(f"{folder}/fifo", os.O_RDONLY | os.O_NONBLOCK)
+        before = state(folder)
+        command = f'exec "$PROGRAM" --ride short --seed 2 {options}'
+        run = subprocess.run(command, shell=True, cwd=folder, capture_output=True, timeout=30)
+        assert run.returncode == exit_code and words in run.stderr.decode(), f"{options}: {run}"
+        assert state(folder) == before, f"{options}: the folder has changed"
+        assert run.stdout == os.read(fifo, 1) == b"", f"{options}: something was sent"
+        assert b"<svg" not in run.stderr, f"{options}: a picture went to standard error"
+        os.close(fifo)
+
+
+def spellings(name):
+    starts = ("", "./", '"$PWD"//', "sub/../", "to-deep/../../", "to-", "sub/", "full-")
+    return [start + name for start in starts]
+
+
+STDOUT = ["/dev/stdout", "/dev/fd/1", "to-stdout"]
+
+for names, redirection in [
+    (spellings("old") + ["hard", "/dev/fd/3"], "3>> old"),
+    (spellings("new"), ""),
+    (["fifo", "to-fifo", "/dev/fd/3"], "3> fifo"),
+    (STDOUT + ["/dev/fd/3"], "3>&1"),
+    (STDOUT + ["stdout"], "> stdout"),
+]:
+    for svg, key in product(names, names):
+        expect_harmless_failure(f"--svg {svg} --key {key} {redirection}", 2, "name one file")
