@@ -22,4 +22,4 @@
 - About two thirds to three quarters of the pattern is white, and at least half of each row and column.
 - Of the places to start, the key marks the one whose totals have the fewest combinations, and then the shortest runs.
 - The text is printed even when pictures are saved, but not if saving one fails, or if one goes to standard output.
-- A picture replaces any file of that name. If `--svg` and `--key` name one file, it gets the puzzle, and the key is refused with exit code 2.
+- A picture replaces any file of that name. Two hard links to one file count as one place, and so does `/dev/null` given twice.

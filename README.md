@@ -17,7 +17,7 @@ Build it with `stet release`, which writes out/main.
 | `--svg FILE` | Saves the puzzle as a picture, with the totals in split corner cells |
 | `--key FILE` | Saves the answer as a picture, circles a good place to start, and says why |
 
-A FILE may be a pipe. With `/dev/stdout`, the picture is printed in place of the text.
+A FILE may be a pipe. With `/dev/stdout`, the picture is printed in place of the text. If `--svg` and `--key` lead to one place, by any spelling or link, the exit code is 2 and nothing is saved or printed.
 
 In the text, `17\ 5` is a corner with a total of 17 down and 5 across. The exit code is 1 if a file can't be saved, and 2 for a wrong option. Most puzzles take under a second to make, and the slowest of 1,200 long ones took 10 seconds.
 

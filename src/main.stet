@@ -4,6 +4,7 @@ import io
 import ./board
 import ./maker
 import ./picture
+import ./places
 import ./ride { Ride }
 
 // A seed that we choose is short enough to copy from the page.
@@ -28,7 +29,16 @@ fn is_standard_output(output: Path?) -> Bool {
   output is some(path) and io.is_same_file(path, "/dev/stdout")
 }
 
+fn refuse_one_place(options: Options) {
+  if options.svg is some(svg)
+      and options.key is some(key)
+      and places.are_same(svg.path(), key.path()) {
+    fail cli.invalid("cross-sums", "--svg and --key name one file")
+  }
+}
+
 fn run(options: Options) {
+  refuse_one_place(options)
   edition = maker.make(options.ride, options.seed else Random.below(random_seeds))
   squares = board.of(edition.puzzle)
   if options.svg is some(file) {
@@ -36,11 +46,8 @@ fn run(options: Options) {
   }
 
   if options.key is some(file) {
-    // This is asked after the puzzle is saved, since only a file that exists can be compared.
-    if options.svg is some(other) and io.is_same_file(file.path(), other.path()) {
-      fail cli.invalid("cross-sums", "--svg and --key name one file, so the key wasn't saved")
-    }
-
+    // A disk that ignores case only shows that two names are one when the file exists.
+    refuse_one_place(options)
     save(file.path(), picture.key(edition))
   }
 

@@ -67,11 +67,7 @@ test "--key saves the answer to the puzzle that's printed" with scenarios {
 }
 
 test "the key never takes the puzzle's place" with scenarios {
-  with_tool(() => {
-    run = run_command("--ride short --seed 7 --svg p.svg --key ./p.svg")
-    expect run.exit_code == 2 and run.stderr.contains("name one file")
-    expect read_file("p.svg") is some(svg) and not svg.contains("class='digit'")
-  })
+  with_tool(() => expect_harmless_failure("--svg p.svg --key ./p.svg", 2, "name one file"))
 }
 
 test "a picture replaces a longer file of that name" with scenarios {
