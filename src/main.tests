@@ -92,3 +92,23 @@ test "standard output can't take both pictures, and gets neither" with scenarios
     () => expect_harmless_failure("--svg /dev/stdout --key /dev/stdout", 2, "name one file")
   )
 }
+
+test "a key that can't be saved leaves the old puzzle" with scenarios {
+  with_tool(() => {
+    write_old_pictures()
+    expect_harmless_failure("--svg p.svg --key missing/k.svg", 1, "missing/k.svg")
+  })
+}
+
+test "a key that can't be saved leaves no new puzzle" with scenarios {
+  with_tool(() => {
+    write_file("keys/k.svg", "old key")
+    expect_harmless_failure("--svg new.svg --key keys", 1, "keys")
+  })
+}
+
+test "a key that can't be saved keeps the puzzle from being sent" with scenarios {
+  with_tool(
+    () => expect_harmless_failure("--svg /dev/stdout --key missing/k.svg", 1, "missing/k.svg")
+  )
+}
