@@ -1,5 +1,5 @@
 // These tests run the real main on a simulated machine.
-import server/scenarios { main_host, read_file, run_command, write_file }
+import server/scenarios { check_concurrent, main_host, read_file, run_command, write_file }
 
 fn with_tool(scene: fn()) { scenarios.run(main, autostart: false, scene) }
 
@@ -111,4 +111,80 @@ test "a key that can't be saved keeps the puzzle from being sent" with scenarios
   with_tool(
     () => expect_harmless_failure("--svg /dev/stdout --key missing/k.svg", 1, "missing/k.svg")
   )
+}
+
+fn new_pictures() -> Map<Text, List<u8>> {
+  edition = maker.make(:short, 2)
+  Map.of_pairs([
+    ("p.svg", picture.puzzle(board.of(edition.puzzle), edition.caption()).into_bytes()),
+    ("k.svg", picture.key(edition).into_bytes()),
+  ])
+}
+
+test "both old pictures are replaced, and nothing else is left" with scenarios {
+  with_tool(() => {
+    write_old_pictures()
+    run = run_command("--ride short --seed 2 --svg p.svg --key k.svg")
+    expect run.exit_code == 0 and run == run_command("--ride short --seed 2")
+    expect all_files() == new_pictures()
+  })
+}
+
+test "whichever change to the disk fails, both pictures are saved or neither is" with scenarios {
+  (has_old_pictures, step) = (each(true, false), each(0..16))
+  with_tool(() => {
+    if has_old_pictures { write_old_pictures() }
+    before = all_files()
+    main_host().edit_disk(disk => { disk.failing_changes = [step] })
+    run = run_command("--ride short --seed 2 --svg p.svg --key k.svg")
+    if run.exit_code == 0 {
+      expect all_files() == new_pictures()
+    } else {
+      expect run.exit_code == 1 and run.stdout == "" and all_files() == before
+    }
+
+    // The steps reach past the last change that a run makes.
+    if step == 15 {
+      expect main_host().edit_disk(disk => disk.failing_changes.size) == 1
+    }
+  })
+}
+
+test "a disk with room for either picture, but not for both, gets neither" with scenarios {
+  with_tool(() => {
+    write_old_pictures()
+    main_host().edit_disk(disk => { disk.free_bytes = 12_000 })
+    expect_harmless_failure("--svg p.svg --key k.svg", 1, "full")
+  })
+}
+
+test "a file that's denied, or refuses just the last rename, leaves the other as it was"
+    with scenarios {
+  (is_denied, other) = (each(true, false), each("p.svg", "new.svg", "/dev/stdout"))
+  options = each("--svg {other} --key k.svg", "--svg k.svg --key {other}")
+  with_tool(() => {
+    write_old_pictures()
+    main_host()
+      .edit_disk(disk => if is_denied { disk.denied = ["k.svg"] } else { disk.mount("k.svg") })
+    expect_harmless_failure(options, 1, "k.svg")
+  })
+}
+
+test "on a disk that ignores case, names that differ only in case are one place" with scenarios {
+  options = each("--svg p.svg --key P.svg", "--svg new.svg --key NEW.svg")
+  with_tool(() => {
+    main_host().edit_disk(disk => { disk.ignores_case = true })
+    write_old_pictures()
+    expect_harmless_failure(options, 2, "name one file")
+  })
+}
+
+test "a run that fails doesn't disturb one that saves at the same time" with scenarios {
+  saving = "--ride short --seed 2 --svg p.svg --key k.svg"
+  failing = "--ride short --seed {each(1, 2)} --svg p.svg --key missing/k.svg"
+  saves_first = each(true, false)
+  with_tool(() => {
+    write_old_pictures()
+    if saves_first { check_concurrent(saving, failing) } else { check_concurrent(failing, saving) }
+  })
 }

@@ -10,7 +10,8 @@ from itertools import product
 from pathlib import Path
 
 SETUP = """
-mkdir -p sub/deep; echo old > old; : > stdout; mkfifo fifo
+mkdir -p sub/deep; echo old > old; echo log > log; touch stdout empty; mkfifo fifo
+ln -s loop loop; ln -s missing/file to-missing; ln -s /dev/full to-device
 ln old hard; ln -s fifo to-fifo; ln -s /dev/stdout to-stdout; ln -s sub/deep to-deep
 for name in old new; do
   ln -s $name to-$name; ln -s ../to-$name sub/$name; ln -s "$PWD/$name" full-$name
@@ -28,13 +29,13 @@ def state(folder):
     return {path: describe(path) for path in Path(folder).rglob("*")}
 
 
-def expect_harmless_failure(options, exit_code, words):
+def expect_harmless_failure(options, exit_code, words, prefix=""):
     """The options are a shell's words, so they can redirect. Standard output begins as a pipe."""
     with tempfile.TemporaryDirectory(dir=".") as folder:
         subprocess.run(["sh", "-ec", SETUP], cwd=folder, check=True)
         fifo = os.open(f"{folder}/fifo", os.O_RDONLY | os.O_NONBLOCK)
         before = state(folder)
-        command = f'exec "$PROGRAM" --ride short --seed 2 {options}'
+        command = f'{prefix} exec "$PROGRAM" --ride short --seed 2 {options}'
         run = subprocess.run(command, shell=True, cwd=folder, capture_output=True, timeout=30)
         assert run.returncode == exit_code and words in run.stderr.decode(), f"{options}: {run}"
         assert state(folder) == before, f"{options}: the folder has changed"
@@ -59,3 +60,19 @@ for names, redirection in [
 ]:
     for svg, key in product(names, names):
         expect_harmless_failure(f"--svg {svg} --key {key} {redirection}", 2, "name one file")
+
+# Each place has the redirection that it needs. Where there's none, a descriptor isn't open.
+GOOD = [(name, "") for name in ["old", "new", "to-old", "to-new", "fifo", "/dev/stderr"] + STDOUT]
+GOOD += [(name, "> stdout") for name in STDOUT + ["stdout"]]
+GOOD += [("/dev/fd/8", "8> fifo"), ("/dev/fd/8", "8> empty")]
+BAD = ["missing/file", "to-missing", "sub", "sub/", "to-deep", "missing/", "log/file", "loop"]
+BAD += ["n" * 300, "/dev/full", "to-device", "/proc/version", "/dev/fd/3", "/dev/fd/4", "/dev/fd/9"]
+
+for (good, redirection), bad in product(GOOD, BAD):
+    for svg, key in ((good, bad), (bad, good)):
+        expect_harmless_failure(f"--svg {svg} --key {key} {redirection} 9>> log", 1, bad)
+
+# A limit of 16 blocks of 512 bytes has room for the puzzle, so it's the key's write that fails.
+for (svg, redirection), key in product(GOOD, ("log", "key")):
+    options = f"--svg {svg} --key {key} {redirection}"
+    expect_harmless_failure(options, 1, key, prefix="trap '' XFSZ; ulimit -f 16;")
