@@ -6,7 +6,6 @@
 - **Which symmetry?** A crossword's: the pattern is the same after a half turn. The top row and left column only hold totals, and aren't part of the pattern.
 - **Must a number keep its puzzle after an update?** We don't promise it, since any change to the maker changes its choices. The key made after such an update would have the right caption and the wrong grid, so it's safest to save the key with its puzzle. The alternative is to print a version in the caption.
 - **May a puzzle come round again?** With no `--seed`, the number is one of a million, and none is remembered. A daily paper has a 6% chance of a repeat in its first year, and 45% in three years. Using the date as the seed avoids a repeated number. Short rides also reuse their patterns: 5,000 different puzzles had 102 patterns, and the commonest was in 1 of 21.
-- **Should the two pictures be saved together or not at all?** They're saved in turn. If the key can't be saved, the exit code is 1, but the new puzzle is left beside any old key.
 
 ## Rules that must always hold
 1. A printed puzzle has exactly one filling, and it's the one in the key.
@@ -16,6 +15,7 @@
 5. The puzzle shows each run's total in the corner before that run, and gives away no digit.
 6. The place that the key marks can be filled in at once, from its two totals alone.
 7. A puzzle lasts about one ride, and I never have to guess.
+8. A run that's refused, or can't save a picture's file, leaves my files as they were.
 
 ## Other rules
 - No run is longer than 5 cells on a short ride, 6 on a regular one, or 7 on a long one.
@@ -23,3 +23,4 @@
 - Of the places to start, the key marks the one whose totals have the fewest combinations, and then the shortest runs.
 - The text is printed even when pictures are saved, but not if saving one fails, or if one goes to standard output.
 - A picture replaces any file of that name. Two hard links to one file count as one place, and so does `/dev/null` given twice.
+- A file is saved before a picture is sent to a pipe or standard output, so before a named pipe's reader is waited for. If both pictures go to pipes, the puzzle is first.

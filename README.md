@@ -19,6 +19,10 @@ Build it with `stet release`, which writes out/main.
 
 A FILE may be a pipe. With `/dev/stdout`, the picture is printed in place of the text. If `--svg` and `--key` lead to one place, by any spelling or link, the exit code is 2 and nothing is saved or printed.
 
+The two pictures are saved together or not at all. If either file can't be saved, the message names it, both files have the bytes that they had, nothing new is left behind, and nothing is printed or sent to a pipe.
+
+That isn't promised if a pipe itself fails, if the program is killed, or if the power or the disk fails midway. Each file is then whole, old or new, so the two may not match, and a hidden draft may be left beside them. Running the command again with the same `--seed` puts that right.
+
 In the text, `17\ 5` is a corner with a total of 17 down and 5 across. The exit code is 1 if a file can't be saved, and 2 for a wrong option. Most puzzles take under a second to make, and the slowest of 1,200 long ones took 10 seconds.
 
 ## What's proved
@@ -60,6 +64,7 @@ The proofs stop at the board, the answer and the place to start. They're about t
 - That the key circles the place to start, tints its runs and words the reasons rightly, and that no place is easier.
 - That the simulated reader does nothing but those looks, so that no guess is needed, and that it counts its seconds rightly. It's compared with counts made by hand, and on all three rides with a plain version (src/plain_reader.tests).
 - The sizes, longest runs and minutes in src/ride.stet, the options, the exit codes and the saving of files. test/outputs.py sends the pictures to files, links and pipes.
+- That the pictures are saved together or not at all, and that one place for both is refused. test/together.py tries pairs of real places, and src/main.tests fails each change to a simulated disk in turn.
 - That a number keeps its puzzle. test/run.sh notices if any of six puzzles changes.
 - That the maker's changes of digits and blocks are near the ambiguity.
 - That the maker finishes. It starts again until it has a puzzle, with no limit.

@@ -1,9 +1,17 @@
 // These tests run the real main on a simulated machine.
+import file_details
 import server/scenarios { check_concurrent, main_host, read_file, run_command, write_file }
 
 fn with_tool(scene: fn()) { scenarios.run(main, autostart: false, scene) }
 
-fn all_files() -> Map<Text, List<u8>> { main_host().edit_disk(disk => copy disk.files) }
+// The fake disk may still list a file that has lost its name, under a key that begins with NUL.
+fn all_files() -> Map<Text, List<u8>> {
+  main_host().edit_disk(disk => disk.files.filter((name, _) => name[0] != 0))
+}
+
+fn set_mode(path: Path, mode: Int) {
+  main_host().run_function(() => file_details.chmod(path, mode) catch e { panic("{e}") })
+}
 
 fn write_old_pictures() {
   write_file("p.svg", "old puzzle")
@@ -130,23 +138,54 @@ test "both old pictures are replaced, and nothing else is left" with scenarios {
   })
 }
 
+// This is more than the number of changes that a run makes to the disk.
+const last_step = 15
+
+// Runs the command with one failing change, and expects a failure to have done nothing.
+fn succeeds_despite(step: Int, options: Str) -> Bool {
+  before = all_files()
+  main_host().edit_disk(disk => { disk.failing_changes = [step] })
+  run = run_command("--ride short --seed 2 {options}")
+  if step == last_step {
+    expect main_host().edit_disk(disk => disk.failing_changes.size) == 1
+  }
+
+  if run.exit_code == 0 { return true }
+
+  expect run.exit_code == 1 and run.stdout == "" and all_files() == before and step != last_step
+  false
+}
+
 test "whichever change to the disk fails, both pictures are saved or neither is" with scenarios {
-  (has_old_pictures, step) = (each(true, false), each(0..16))
+  (has_old_pictures, step) = (each(true, false), each(0..=last_step))
   with_tool(() => {
     if has_old_pictures { write_old_pictures() }
+    if succeeds_despite(step, "--svg p.svg --key k.svg") { expect all_files() == new_pictures() }
+  })
+}
+
+test "whichever change to the disk fails, no puzzle is sent without its key" with scenarios {
+  step = each(0..=last_step)
+  with_tool(() => {
+    write_old_pictures()
+    if succeeds_despite(step, "--svg /dev/stdout --key k.svg") {
+      expect all_files().get("k.svg") == new_pictures().get("k.svg")
+    }
+  })
+}
+
+test "the pictures match even if one old file can't be read, and so can't be put back"
+    with scenarios {
+  (name, step) = (each("p.svg", "k.svg"), each(0..=last_step))
+  with_tool(() => {
+    write_old_pictures()
+    set_mode("./{name}", 0o200)
     before = all_files()
     main_host().edit_disk(disk => { disk.failing_changes = [step] })
     run = run_command("--ride short --seed 2 --svg p.svg --key k.svg")
-    if run.exit_code == 0 {
-      expect all_files() == new_pictures()
-    } else {
-      expect run.exit_code == 1 and run.stdout == "" and all_files() == before
-    }
-
-    // The steps reach past the last change that a run makes.
-    if step == 15 {
-      expect main_host().edit_disk(disk => disk.failing_changes.size) == 1
-    }
+    is_saved = run.exit_code == 0 or run.stderr.contains("couldn't undo")
+    expect all_files() == if is_saved { new_pictures() } else { before }
+    if step == last_step { expect run.exit_code == 0 }
   })
 }
 
@@ -158,15 +197,13 @@ test "a disk with room for either picture, but not for both, gets neither" with 
   })
 }
 
-test "a file that's denied, or refuses just the last rename, leaves the other as it was"
-    with scenarios {
-  (is_denied, other) = (each(true, false), each("p.svg", "new.svg", "/dev/stdout"))
+test "a read-only file leaves the other as it was" with scenarios {
+  other = each("p.svg", "new.svg", "/dev/stdout")
   options = each("--svg {other} --key k.svg", "--svg k.svg --key {other}")
   with_tool(() => {
     write_old_pictures()
-    main_host()
-      .edit_disk(disk => if is_denied { disk.denied = ["k.svg"] } else { disk.mount("k.svg") })
-    expect_harmless_failure(options, 1, "k.svg")
+    set_mode("k.svg", 0o444)
+    expect_harmless_failure(options, 1, "\"k.svg\": access is denied")
   })
 }
 

@@ -1,6 +1,35 @@
 // What the paths that the user names lead to.
 import file_details
 import io
+import system
+
+// The kinds are in the order that they're written. The first two can't be tried out with a draft,
+// so they go before any file is replaced. What a stream is sent can't be taken back, so it's last.
+pub type Kind =
+  | other       // a terminal, /dev/null, or something that will be refused, such as a folder
+  | descriptor  // a file that's written in place, as with /dev/fd/3
+  | file        // a file that's replaced or created by renaming a draft
+  | stream      // a pipe or a standard stream
+
+pub fn kind_of(path: Path) -> Kind {
+  // io.save_or_print knows these by name, even on a machine that has no such files.
+  if path.display() is "/dev/stdout" | "/dev/fd/1" | "/dev/stderr" | "/dev/fd/2" { return :stream }
+
+  stat = io.stat(path) else return :file
+  resolved = resolved_kind(path)
+  if resolved == :file { return :file }
+  if stat.kind is :pipe or is_standard_output(path) { return :stream }
+  if stat.kind is :file and resolved == :link { :descriptor } else { :other }
+}
+
+// Follows links as a save does. It stops at a descriptor, which is a :link, and returns none for a
+// link to one.
+fn resolved_kind(path: Path) -> system.FileKind? {
+  target = file_details.resolve_link(path) catch io.Error { reason: :denied, .. } { return none }
+  io.stat_no_follow(target)?.kind
+}
+
+pub fn is_standard_output(path: Path) -> Bool { io.is_same_file(path, "/dev/stdout") }
 
 // Whether two paths lead to one place, which needn't exist yet.
 pub fn are_same(first: Path, second: Path) -> Bool {

@@ -43,6 +43,11 @@ expect_exit 0 "$PROGRAM" --ride short --seed 7 --svg saved.svg
 expect_exit 0 "$PROGRAM" --ride short --seed 7 --svg /dev/stdout
 cmp saved.svg out
 
+# Standard error is a stream even when it's a file, so it gets just the message.
+echo yesterday > log
+expect_exit 1 "$PROGRAM" --ride short --svg /dev/stderr --key /dev/fd/3 3>> log
+echo 'cross-sums: "/dev/fd/3": access is denied' | cmp - err
+
 # Tomorrow's paper prints today's key from its number, perhaps after an update. If a change to the
 # maker has to alter these puzzles, tell the paper first, so that it can save the keys that it owes.
 expect_checksum() {

@@ -73,6 +73,11 @@ for (good, redirection), bad in product(GOOD, BAD):
         expect_harmless_failure(f"--svg {svg} --key {key} {redirection} 9>> log", 1, bad)
 
 # A limit of 16 blocks of 512 bytes has room for the puzzle, so it's the key's write that fails.
+SMALL_FILES = "trap '' XFSZ; ulimit -f 16;"
+
 for (svg, redirection), key in product(GOOD, ("log", "key")):
-    options = f"--svg {svg} --key {key} {redirection}"
-    expect_harmless_failure(options, 1, key, prefix="trap '' XFSZ; ulimit -f 16;")
+    expect_harmless_failure(f"--svg {svg} --key {key} {redirection}", 1, key, SMALL_FILES)
+
+# A descriptor's file gets part of the key before that write fails.
+for svg in ("old", "new", "/dev/stdout", "/dev/stderr", "/dev/fd/9 9> stdout"):
+    expect_harmless_failure(f"--key /dev/fd/8 8> empty --svg {svg}", 1, "/dev/fd/8", SMALL_FILES)

@@ -1,0 +1,127 @@
+// Saves a puzzle and its key together, or not at all.
+import file_changes
+import file_details
+import io
+import ./places { Kind }
+
+pub data Output { path: Path, svg: Text }
+
+// Both outputs lead to one place.
+pub data OnePlace {}
+
+pub data NotSaved { cause: io.Error }
+
+// An output, and what was at its place before anything was written.
+type Target {
+  path: Path,
+  svg: Text,
+  kind: Kind,
+  old_stat: io.Stat?,
+  old_file: io.File?,  // stays readable after it's replaced; none if we may not read it
+}
+
+// If this fails, the files are as they were. No pair of renames is atomic, so where a failure only
+// shows after one file has changed, that file is put back.
+pub fn save_together(outputs: [Output]) {
+  require outputs.size <= 2
+
+  refuse_one_place(outputs)
+  var targets = outputs.map(output => Target.of(output))
+
+  // Of two files, one that couldn't be put back is replaced last.
+  targets.sort_by(target => (Int(target.kind), target.is_unreadable_file()))
+
+  var begun = 0  // how many of the targets may have changed
+  {
+    if targets is [first, second] {
+      second.write_after(() => {
+        begun = 1
+        first.write()
+
+        // A disk that ignores case only shows that two names are one when the file exists.
+        refuse_one_place(outputs)
+        begun = 2
+      })
+    } else if targets is [only] {
+      only.write_after(() => { begun = 1 })
+    }
+  } catch failure {
+    undo(targets[..begun]) catch e { Log.line("cross-sums: couldn't undo the save of {e}") }
+    fail failure
+  }
+}
+
+// If the second file has to stay new, so does the first, and the two still match.
+fn undo(targets: [Target]) {
+  for target in reverse targets { target.put_back() }
+}
+
+fn refuse_one_place(outputs: [Output]) {
+  if outputs is [first, second] and places.are_same(first.path, second.path) { fail OnePlace {} }
+}
+
+fn Target.of(output: Output) -> Target {
+  Output { path, svg } = output
+  kind = places.kind_of(path)
+  old_stat = io.stat(path)
+  old_file = if kind is :file and old_stat is not none { open_if_allowed(path) } else { none }
+  Target { path, svg, kind, old_stat, old_file }
+}
+
+fn open_if_allowed(path: Path) -> io.File? {
+  io.open(path) catch io.Error { reason: :denied, .. } { return none }
+}
+
+fn Target.is_unreadable_file(self) -> Bool {
+  @kind is :file and @old_stat is not none and @old_file is none
+}
+
+// Names the path that the user gave, since an error may name where a link leads. One that has a
+// remark after that path is kept whole.
+fn Target.not_saved(self, cause: io.Error) -> NotSaved {
+  has_remark = cause.path.starts_with("{@path} (")
+  NotSaved { cause: if has_remark { cause } else { io.error(@path, cause.reason) } }
+}
+
+fn Target.write(self) {
+  io.save_or_print(@path, add => add(@svg)) catch e { fail @not_saved(e) }
+}
+
+// A file's whole draft is on the disk before `step` runs, so that only its rename is left.
+fn Target.write_after(self, step: fn() fails NotSaved | OnePlace | io.Error) {
+  if @kind is :file {
+    file_changes.save_by_writer(@path, draft => {
+      draft.add(@svg)
+      draft.sync()
+      step()
+    }) catch io.Error(e) {
+      fail @not_saved(e)
+    }
+  } else {
+    step()
+    @write()
+  }
+}
+
+// Undoes a write that may have failed at any point.
+fn Target.put_back(self) {
+  match @kind {
+    :file => if @was_replaced() { @put_back_file() }
+
+    // A descriptor is only written to if its file is empty.
+    :descriptor => if @old_stat?.size == 0 { io.open_to_write(@path, create: false).resize(0) }
+    :other | :stream => {}
+  }
+}
+
+// Whether the path now has a new file with our picture, and not one that another run has saved.
+fn Target.was_replaced(self) -> Bool {
+  stat = io.stat(@path)
+  stat is not none and stat != @old_stat and io.read(@path) == @svg.bytes
+}
+
+fn Target.put_back_file(self) {
+  if @old_stat is none { return io.remove(file_details.resolve_link(@path)) }
+  some(old_file) = @old_file else fail io.error(@path, :denied)
+  io.save_with(@path, add => old_file.read_with(chunk => add(chunk)))
+}
