@@ -13,7 +13,7 @@ Build it with `stet release`, which writes out/main.
 | Option | What it does |
 |-|-|
 | `--ride NAME` | `short` is 7 by 7 cells and about 10 minutes, `regular` (the default) 9 by 9 and 20, `long` 11 by 11 and 30 |
-| `--seed N` | Sets the puzzle's number. With the same ride and version of the program it gives the same puzzle, so tomorrow's paper can print today's key. It's random if left out, and is printed under the title |
+| `--seed N` | Sets the puzzle's number. With the same ride it always gives the same puzzle, also after an update, so tomorrow's paper can print today's key. It's random if left out, and is printed under the title |
 | `--svg FILE` | Saves the puzzle as a picture, with the totals in split corner cells |
 | `--key FILE` | Saves the answer as a picture, circles a good place to start, and says why |
 
@@ -65,7 +65,7 @@ The proofs stop at the board, the answer and the place to start. They're about t
 - That the simulated reader does nothing but those looks, so that no guess is needed, and that it counts its seconds rightly. It's compared with counts made by hand, and on all three rides with a plain version (src/plain_reader.tests).
 - The sizes, longest runs and minutes in src/ride.stet, the options, the exit codes and the saving of files. test/outputs.py sends the pictures to files, links and pipes.
 - That the pictures are saved together or not at all, and that one place for both is refused. test/together.py tries pairs of real places, and src/main.tests fails each change to a simulated disk in turn.
-- That a number keeps its puzzle. test/run.sh notices if any of six puzzles changes.
+- That a number keeps its puzzle. test/run.sh notices if any of 76 puzzles changes.
 - That the maker's changes of digits and blocks are near the ambiguity.
 - That the maker finishes. It starts again until it has a puzzle, with no limit.
 

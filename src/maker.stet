@@ -24,7 +24,8 @@ pub fn Edition.caption(self) -> Text {
   "No. {@seed}, {@ride.name} ride, about {@ride.minutes} minutes"
 }
 
-// The same ride and seed always give the same puzzle.
+// The same ride and seed always give the same puzzle, also after an update. So no change may alter
+// a choice that's made here, or in the layout, the drafts or the simulated reader's seconds.
 pub fn make(ride: Ride, seed: Int) -> Edition {
   claim result.start.is_sound(result.puzzle)
   claim pattern.suits(result.puzzle.grid, ride)

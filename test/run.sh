@@ -48,8 +48,8 @@ echo yesterday > log
 expect_exit 1 "$PROGRAM" --ride short --svg /dev/stderr --key /dev/fd/3 3>> log
 echo 'cross-sums: "/dev/fd/3": access is denied' | cmp - err
 
-# Tomorrow's paper prints today's key from its number, perhaps after an update. If a change to the
-# maker has to alter these puzzles, tell the paper first, so that it can save the keys that it owes.
+# Tomorrow's paper prints today's key from its number, perhaps after an update, so a number has to
+# keep its puzzle (NOTES.md). If a check below fails, mend the program, and never what's expected.
 expect_checksum() {
   expect_exit 0 "$PROGRAM" --ride "$1" --seed "$2"
   [ "$(cksum < out)" = "$3" ] || { echo "No. $2, $1 ride, is now another puzzle"; exit 1; }
@@ -61,3 +61,65 @@ expect_checksum regular 1 '3193118401 1352'
 expect_checksum regular 20270106 '358410013 1359'
 expect_checksum long 1 '2551934322 1897'
 expect_checksum long 20270106 '3048048305 1904'
+
+# The same for the first days of January 2027, to notice a change that alters only some puzzles.
+expect_days_checksum() {
+  for day in $(seq "$2"); do "$PROGRAM" --ride "$1" --seed $((20270100 + day)); done > out
+  [ "$(cksum < out)" = "$3" ] || { echo "a $1 ride of January 2027 is now another puzzle"; exit 1; }
+}
+
+expect_days_checksum short 31 '327546847 28055'
+expect_days_checksum regular 31 '2219618153 42129'
+expect_days_checksum long 10 '2584156018 19040'
+
+expect_exit 0 "$PROGRAM" --ride short --seed 2 --svg p.svg --key k.svg
+diff - out << 'END'
+Cross Sums
+No. 2, short ride, about 10 minutes
+
++-----+-----+-----+-----+-----+-----+-----+-----+
+|#####| 7\##|20\##|#####|#####|12\##| 6\##| 5\##|
++-----+-----+-----+-----+-----+-----+-----+-----+
+|##\ 7|     |     |#####|29\17|     |     |     |
++-----+-----+-----+-----+-----+-----+-----+-----+
+|##\12|     |     | 3\10|     |     |     |     |
++-----+-----+-----+-----+-----+-----+-----+-----+
+|##\14|     |     |     |     |12\##|24\##|#####|
++-----+-----+-----+-----+-----+-----+-----+-----+
+|#####|##\18|     |     |     |     |     | 6\##|
++-----+-----+-----+-----+-----+-----+-----+-----+
+|#####| 4\##| 5\##|17\27|     |     |     |     |
++-----+-----+-----+-----+-----+-----+-----+-----+
+|##\14|     |     |     |     |##\ 7|     |     |
++-----+-----+-----+-----+-----+-----+-----+-----+
+|##\13|     |     |     |#####|##\11|     |     |
++-----+-----+-----+-----+-----+-----+-----+-----+
+END
+
+expect_exit 0 "$PROGRAM" --seed 20270107
+diff - out << 'END'
+Cross Sums
+No. 20270107, regular ride, about 20 minutes
+
++-----+-----+-----+-----+-----+-----+-----+-----+-----+-----+
+|#####|11\##|28\##|16\##| 9\##| 7\##|#####|20\##|29\##|13\##|
++-----+-----+-----+-----+-----+-----+-----+-----+-----+-----+
+|##\33|     |     |     |     |     |##\18|     |     |     |
++-----+-----+-----+-----+-----+-----+-----+-----+-----+-----+
+|##\17|     |     |     |     |     |21\23|     |     |     |
++-----+-----+-----+-----+-----+-----+-----+-----+-----+-----+
+|#####|##\ 6|     |     |#####|20\16|     |     |     |     |
++-----+-----+-----+-----+-----+-----+-----+-----+-----+-----+
+|#####|##\11|     |     |19\10|     |     |16\12|     |     |
++-----+-----+-----+-----+-----+-----+-----+-----+-----+-----+
+|#####|23\##|30\28|     |     |     |     |     |27\##|#####|
++-----+-----+-----+-----+-----+-----+-----+-----+-----+-----+
+|##\ 7|     |     | 7\12|     |     |##\14|     |     |#####|
++-----+-----+-----+-----+-----+-----+-----+-----+-----+-----+
+|##\27|     |     |     |     | 8\##|14\12|     |     | 9\##|
++-----+-----+-----+-----+-----+-----+-----+-----+-----+-----+
+|##\16|     |     |     |##\30|     |     |     |     |     |
++-----+-----+-----+-----+-----+-----+-----+-----+-----+-----+
+|##\18|     |     |     |##\17|     |     |     |     |     |
++-----+-----+-----+-----+-----+-----+-----+-----+-----+-----+
+END
