@@ -17,11 +17,15 @@ Build it with `stet release`, which writes out/main.
 | `--svg FILE` | Saves the puzzle as a picture, with the totals in split corner cells |
 | `--key FILE` | Saves the answer as a picture, circles a good place to start, and says why |
 
+The minutes are estimates. The key is the answer key, and the pattern's symmetry is a half turn.
+
+Nothing is remembered between runs, so a puzzle or a pattern may come round again. A daily paper should use the date as the seed, as in `--seed 20270106`, so that no number is used twice.
+
 A FILE may be a pipe. With `/dev/stdout`, the picture is printed in place of the text. If `--svg` and `--key` lead to one place, by any spelling or link, the exit code is 2 and nothing is saved or printed.
 
 The two pictures are saved together or not at all. If either file can't be saved, the message names it, both files have the bytes that they had, nothing new is left behind, and nothing is printed or sent to a pipe.
 
-That isn't promised if a pipe itself fails, if the program is killed, or if the power or the disk fails midway. Each file is then whole, old or new, so the two may not match, and a hidden draft may be left beside them. Running the command again with the same `--seed` puts that right.
+That isn't promised if a pipe itself fails, if the program is killed, or if the power or the disk fails midway. Each file is then whole, old or new, so the two may not match, and a hidden draft may be left beside them. Running the command again with the same `--seed` gives a matching pair. Two runs that save to the same files at the same moment don't take turns.
 
 In the text, `17\ 5` is a corner with a total of 17 down and 5 across. The exit code is 1 if a file can't be saved, and 2 for a wrong option. Most puzzles take under a second to make, and the slowest of 1,200 long ones took 10 seconds.
 
