@@ -45,8 +45,11 @@ cmp saved.svg out
 
 # Standard error is a stream even when it's a file, so it gets just the message.
 echo yesterday > log
-expect_exit 1 "$PROGRAM" --ride short --svg /dev/stderr --key /dev/fd/3 3>> log
-echo 'cross-sums: "/dev/fd/3": access is denied' | cmp - err
+ln -s /dev/stderr to-stderr
+for name in /dev/stderr to-stderr; do
+  expect_exit 1 "$PROGRAM" --ride short --svg "$name" --key /dev/fd/3 3>> log
+  echo 'cross-sums: "/dev/fd/3": access is denied' | cmp - err
+done
 
 # Tomorrow's paper prints today's key from its number, perhaps after an update, so a number has to
 # keep its puzzle (NOTES.md). If a check below fails, mend the program, and never what's expected.

@@ -81,3 +81,9 @@ for (svg, redirection), key in product(GOOD, ("log", "key")):
 # A descriptor's file gets part of the key before that write fails.
 for svg in ("old", "new", "/dev/stdout", "/dev/stderr", "/dev/fd/9 9> stdout"):
     expect_harmless_failure(f"--key /dev/fd/8 8> empty --svg {svg}", 1, "/dev/fd/8", SMALL_FILES)
+
+# A descriptor that the user didn't open mustn't come to mean a file that the program has opened.
+for good, number in product(("empty", "new"), range(3, 12)):
+    bad = f"/dev/fd/{number}"
+    for svg, key in ((good, bad), (bad, good)):
+        expect_harmless_failure(f"--svg {svg} --key {key}", 1, bad)
