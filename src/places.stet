@@ -6,10 +6,11 @@ import system
 // The kinds are in the order that they're written. The first two can't be tried out with a draft,
 // so they go before any file is replaced. What a stream is sent can't be taken back, so it's last.
 pub type Kind =
-  | other       // a terminal, /dev/null, or something that will be refused, such as a folder
+  | other  // a terminal, /dev/null, or something that will be refused, such as a folder
   | descriptor  // a file that's written in place, as with /dev/fd/3
-  | file        // a file that's replaced or created by renaming a draft
-  | stream      // a pipe or a standard stream
+  | file  // a file that's replaced or created by renaming a draft
+  | link_to_descriptor  // refused, unless it leads to standard error
+  | stream  // a pipe or a standard stream
 
 pub fn kind_of(path: Path) -> Kind {
   // io.save_or_print knows these by name, even on a machine that has no such files.
@@ -19,6 +20,7 @@ pub fn kind_of(path: Path) -> Kind {
   resolved = resolved_kind(path)
   if resolved == :file { return :file }
   if stat.kind is :pipe or is_standard_output(path) { return :stream }
+  if resolved is none { return :link_to_descriptor }
   if stat.kind is :file and resolved == :link { :descriptor } else { :other }
 }
 

@@ -26,7 +26,10 @@ pub fn save_together(outputs: [Output]) {
   require outputs.size <= 2
 
   refuse_one_place(outputs)
+
+  // Both places are looked at before a file is opened, or /dev/fd/3 could lead to that file.
   var targets = outputs.map(output => Target.of(output))
+  for edit target in targets { target.open_old_file() }
 
   // Of two files, one that couldn't be put back is replaced last.
   targets.sort_by(target => (Int(target.kind), target.is_unreadable_file()))
@@ -62,19 +65,17 @@ fn refuse_one_place(outputs: [Output]) {
 
 fn Target.of(output: Output) -> Target {
   Output { path, svg } = output
-  kind = places.kind_of(path)
-  old_stat = io.stat(path)
-  old_file = if kind is :file and old_stat is not none { open_if_allowed(path) } else { none }
-  Target { path, svg, kind, old_stat, old_file }
+  Target { path, svg, kind: places.kind_of(path), old_stat: io.stat(path), old_file: none }
 }
 
-fn open_if_allowed(path: Path) -> io.File? {
-  io.open(path) catch io.Error { reason: :denied, .. } { return none }
+fn Target.is_existing_file(self) -> Bool { @kind is :file and @old_stat is not none }
+
+fn Target.open_old_file(edit self) {
+  if not @is_existing_file() { return }
+  @old_file = io.open(@path) catch io.Error { reason: :denied, .. } { return }
 }
 
-fn Target.is_unreadable_file(self) -> Bool {
-  @kind is :file and @old_stat is not none and @old_file is none
-}
+fn Target.is_unreadable_file(self) -> Bool { @is_existing_file() and @old_file is none }
 
 // Names the path that the user gave, since an error may name where a link leads. One that has a
 // remark after that path is kept whole.
@@ -83,8 +84,18 @@ fn Target.not_saved(self, cause: io.Error) -> NotSaved {
   NotSaved { cause: if has_remark { cause } else { io.error(@path, cause.reason) } }
 }
 
+// A descriptor that wasn't open counts as a missing file, and save_with refuses it even if one of
+// our own files has taken its number since.
 fn Target.write(self) {
-  io.save_or_print(@path, add => add(@svg)) catch e { fail @not_saved(e) }
+  {
+    if @kind is :file {
+      io.save_with(@path, add => add(@svg))
+    } else {
+      io.save_or_print(@path, add => add(@svg))
+    }
+  } catch e {
+    fail @not_saved(e)
+  }
 }
 
 // A file's whole draft is on the disk before `step` runs, so that only its rename is left.
@@ -110,7 +121,7 @@ fn Target.put_back(self) {
 
     // A descriptor is only written to if its file is empty.
     :descriptor => if @old_stat?.size == 0 { io.open_to_write(@path, create: false).resize(0) }
-    :other | :stream => {}
+    :other | :link_to_descriptor | :stream => {}
   }
 }
 
