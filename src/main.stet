@@ -2,6 +2,7 @@
 import cli
 import io
 import ./board
+import ./ink
 import ./maker
 import ./picture
 import ./places
@@ -17,6 +18,7 @@ data Options {
   seed: Int?,             // the puzzle's number, which repeats it; random if left out
   svg: cli.File?,         // save the puzzle as an SVG picture
   key: cli.File?,         // save the answer as an SVG picture, with a good place to start
+  steps: Bool,            // print a worked solution, in steps that need no pencil marks
 }
 
 Options is cli.Cli {
@@ -39,7 +41,13 @@ fn run(options: Options) {
 
   // Text after a picture would spoil it.
   if outputs.any(output => places.is_standard_output(output.path)) { return }
-  io.write_stdout("Cross Sums\n{edition.caption()}\n\n{board.text(squares)}")
+  var text = "Cross Sums\n{edition.caption()}\n\n{board.text(squares)}"
+  if options.steps {
+    grid = edition.puzzle.grid
+    text.add("\n{ink.work(grid, edition.puzzle.clues).text(grid)}")
+  }
+
+  io.write_stdout(text)
 }
 
 fn main() -> u8 {

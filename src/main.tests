@@ -74,6 +74,17 @@ test "--key saves the answer to the puzzle that's printed" with scenarios {
   })
 }
 
+test "--steps adds the steps after an empty line, and changes nothing else" with scenarios {
+  with_tool(() => {
+    plain = run_command("--ride short --seed 2")
+    run = run_command("--ride short --seed 2 --steps --svg p.svg --key k.svg")
+    puzzle = maker.make(:short, 2).puzzle
+    steps = ink.work(puzzle.grid, puzzle.clues).text(puzzle.grid)
+    expect run.exit_code == 0 and run.stdout == "{plain.stdout}\n{steps}"
+    expect all_files() == new_pictures()
+  })
+}
+
 test "the key never takes the puzzle's place" with scenarios {
   with_tool(() => expect_harmless_failure("--svg p.svg --key ./p.svg", 2, "name one file"))
 }
