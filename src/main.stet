@@ -25,6 +25,16 @@ Options is cli.Cli {
   ride as "--ride", seed as "--seed N", svg as "--svg FILE", key as "--key FILE"
 }
 
+// Whether a picture would take the place of the text.
+fn prints_a_picture(options: Options) -> Bool {
+  is_printed(options.svg?.path()) or is_printed(options.key?.path())
+}
+
+// A path that can't be looked at isn't standard output, and is reported when it's saved.
+fn is_printed(path: Path?) -> Bool {
+  path is some(named) and (places.is_standard_output(named) catch _ { false })
+}
+
 fn run(options: Options) {
   edition = maker.make(options.ride, options.seed else Random.below(random_seeds))
   squares = board.of(edition.puzzle)
@@ -52,6 +62,12 @@ fn run(options: Options) {
 
 fn main() -> u8 {
   options = cli.read<Options>("cross-sums") catch e { return cli.report(e) }
+  if options.steps and prints_a_picture(options) {
+    return cli.report(
+      cli.invalid("cross-sums", "--steps can't be printed with a picture on standard output")
+    )
+  }
+
   run(options) catch e {
     return match e {
       saving.OnePlace(_) => cli.report(cli.invalid("cross-sums", "--svg and --key name one file"))

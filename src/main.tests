@@ -85,6 +85,15 @@ test "--steps adds the steps after an empty line, and changes nothing else" with
   })
 }
 
+test "--steps is refused if a picture goes to standard output" with scenarios {
+  (name, other) = (each("/dev/stdout", "/dev/fd/1"), each("p.svg", "missing/k.svg", "/dev/stdout"))
+  options = each("--svg {name}", "--key {name}", "--svg {other} --key {name}")
+  with_tool(() => {
+    write_old_pictures()
+    expect_harmless_failure("--steps {options}", 2, "--steps")
+  })
+}
+
 test "the key never takes the puzzle's place" with scenarios {
   with_tool(() => expect_harmless_failure("--svg p.svg --key ./p.svg", 2, "name one file"))
 }

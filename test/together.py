@@ -72,6 +72,18 @@ for (good, redirection), bad in product(GOOD, BAD):
     for svg, key in ((good, bad), (bad, good)):
         expect_harmless_failure(f"--svg {svg} --key {key} {redirection} 9>> log", 1, bad)
 
+# The steps can't share standard output with a picture, whatever the other picture's place is.
+PRINTED = STDOUT + ["/proc/self/fd/1", "/dev/./stdout", "/dev/fd/3 3>&1"]
+PRINTED += [f"{name} > stdout" for name in STDOUT + ["stdout", "sub/../stdout"]]
+PRINTED += ["hard >> old", "to-old >> old", "to-fifo > fifo"]
+
+for printed, other in product(PRINTED, ("new", "/dev/stdout", "missing/file", "log/file", "loop")):
+    for svg, key in ((printed, other), (other, printed)):
+        expect_harmless_failure(f"--steps --svg {svg} --key {key}", 2, "--steps")
+
+for bad in BAD:
+    expect_harmless_failure(f"--steps --svg old --key {bad} 9>> log", 1, bad)
+
 # A limit of 16 blocks of 512 bytes has room for the puzzle, so it's the key's write that fails.
 SMALL_FILES = "trap '' XFSZ; ulimit -f 16;"
 
