@@ -3,11 +3,13 @@ import random { Rng }
 import ./clues { Clue, Filling }
 import ./digits { Digit, Digits }
 import ./grid { Direction, Grid }
+import ./level { Level }
 import ./pattern
 import ./pencil { Attempt }
 import ./search
 
 pub type Draft {
+  pub readonly level: Level,
   pub readonly grid: Grid,
   pub readonly answer: Filling,
   pub readonly clues: List<Clue>,
@@ -15,28 +17,28 @@ pub type Draft {
 }
   // The totals and the attempt are never left over from an earlier grid or answer.
   claim @clues == clues.of_filling(@grid, @answer)
-  claim @attempt == pencil.work(@grid, @clues)
+  claim @attempt == @level.attempt(@grid, @clues)
   // A reader who's left in no doubt has the answer.
   claim if clues.fits(@grid, @clues, @answer) and @attempt.doubt() == 0 {
     @attempt.ends_with(@answer)
   }
 
-pub fn Draft.new(take grid: Grid, take answer: Filling) -> Draft {
+pub fn Draft.new(level: Level, take grid: Grid, take answer: Filling) -> Draft {
   claim result.grid == old grid
 
   given = clues.of_filling(grid, answer)
-  attempt = pencil.work(grid, given)
+  attempt = level.attempt(grid, given)
   prove if clues.fits(grid, given, answer) and attempt.doubt() == 0 {
     attempt.ends_with(answer)
   } by {
     attempt.is_solved_without_doubt(answer)
   }
 
-  Draft { grid, answer, clues: given, attempt }
+  Draft { level, grid, answer, clues: given, attempt }
 }
 
 // Fills the grid with random digits. Returns none if it comes to a cell with no digit left.
-pub fn Draft.random(grid: Grid, edit rng: Rng) -> Draft? {
+pub fn Draft.random(level: Level, grid: Grid, edit rng: Rng) -> Draft? {
   claim if result is some(draft) { draft.grid == grid }
 
   var answer = List.filled(grid.size(), Digit(0))
@@ -44,12 +46,17 @@ pub fn Draft.random(grid: Grid, edit rng: Rng) -> Draft? {
     answer[cell] = try rng.choice(free_digits(grid, answer, cell).list())
   }
 
-  Draft(grid, answer)
+  Draft(level, grid, answer)
 }
 
 // The cells where a second filling differs from the answer. If there's no second filling, they're
 // the cells where a reader would have to guess.
+//
+// In a gentle draft, they're all the cells that ink leaves empty. Those include any where a second
+// filling differs, and a search for one would make the maker ten times as slow.
 pub fn Draft.trouble(self) -> List<Size> {
+  if @level == :gentle { return @attempt.open_cells() }
+
   rival = search.find_rival(@grid, @clues, @answer) else return @attempt.open_cells()
   @grid.white_cells().filter(cell => rival[cell] != @answer[cell])
 }
@@ -67,7 +74,7 @@ pub fn Draft.with_other_digit(self, cell: Size, edit rng: Rng) -> Draft? {
 
   var answer = copy @answer
   answer[cell] = try rng.choice(free_digits(@grid, @answer, cell).list())
-  Draft(@grid, answer)
+  Draft(@level, @grid, answer)
 }
 
 // Blocks only shorten runs, so the digits that are left still don't repeat.
@@ -75,7 +82,11 @@ pub fn Draft.with_block(self, cell: Size) -> Draft? {
   claim if result is some(next) { pattern.still_suits(@grid, next.grid) }
 
   grid = try pattern.with_block(@grid, cell)
-  Draft(grid, List.filled_by(grid.size(), at => if grid.white[at] { @answer[at] } else { 0 }))
+  Draft(@level, grid, List.filled_by(grid.size(), at => if grid.white[at] {
+    @answer[at]
+  } else {
+    0
+  }))
 }
 
 // The digits that are in neither of a white cell's runs.

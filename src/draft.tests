@@ -1,6 +1,6 @@
 import ./helpers { filling_of, grid_of }
 
-fn draft_of(rows: [Str]) -> Draft { Draft(grid_of(rows), filling_of(rows)) }
+fn draft_of(rows: [Str]) -> Draft { Draft(:standard, grid_of(rows), filling_of(rows)) }
 
 test "the trouble is where two fillings differ, and its runs are near it" {
   // Only the top left square of four cells can be filled another way.
@@ -23,6 +23,7 @@ test "a new block takes its digit away, and the totals follow" {
 
 test "random digits fit their own totals" (seed: u8) {
   var rng = random.new(seed)
-  draft = Draft.random(Grid.all_white(4), edit rng) else panic("a cell has only six neighbors")
+  draft =
+    Draft.random(:standard, Grid.all_white(4), edit rng) else panic("a cell has only six neighbors")
   expect clues.check(draft.grid, draft.clues, draft.answer)
 }

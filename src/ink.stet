@@ -5,6 +5,9 @@ import ./combinations
 import ./digits { Digit, Digits }
 import ./grid { Grid }
 
+const seconds_per_step = 9
+const seconds_per_combination = 3
+
 // What a reader can tell about one run, from its total and the digits that are written in it.
 pub data Outlook { total: Int, length: Size, combinations_left: Size, leaves: Digits }
 
@@ -13,8 +16,15 @@ pub data Step { cell: Size, digit: Digit, across: Outlook, down: Outlook }
 
 fn Step.combinations_left(self) -> Int { @across.combinations_left + @down.combinations_left }
 
-// The steps in order, and the white cells that are still empty when there's no other.
-pub data Working { steps: List<Step>, empty: List<Size> }
+pub data Working {
+  steps: List<Step>,
+  empty: List<Size>,       // the white cells that are left when no step is on offer
+  possible: List<Digits>,  // each cell's digit, or if it's empty, those that both its runs leave
+}
+
+pub fn Working.seconds(self) -> Int {
+  @steps.sum(step => seconds_per_step + seconds_per_combination * step.combinations_left())
+}
 
 pub fn work(grid: Grid, given: [Clue]) -> Working {
   crossings = clues.by_cell(grid, given)
@@ -30,15 +40,28 @@ pub fn work(grid: Grid, given: [Clue]) -> Working {
     steps.push(step)
   }
 
-  Working { steps, empty }
+  var possible = written.map(digit => Digits.only(digit))
+  for cell in empty { possible[cell] = in_common(crossings[cell], outlooks) }
+
+  Working { steps, empty, possible }
+}
+
+// The steps that are on offer before anything is written.
+pub fn first_steps(grid: Grid, given: [Clue]) -> List<Step> {
+  blank = List.filled(grid.size(), Digit(0))
+  on_offer(grid.white_cells(), clues.by_cell(grid, given), given.map(clue => look_at(clue, blank)))
 }
 
 fn on_offer(empty: [Size], crossings: [Crossing], outlooks: [Outlook]) -> List<Step> {
   empty.filter_map(cell => {
-    (across, down) = (outlooks[crossings[cell].across], outlooks[crossings[cell].down])
-    digit = try across.leaves.intersection(down.leaves).single()
-    Step { cell, digit, across, down }
+    crossing = crossings[cell]
+    digit = try in_common(crossing, outlooks).single()
+    Step { cell, digit, across: outlooks[crossing.across], down: outlooks[crossing.down] }
   })
+}
+
+fn in_common(crossing: Crossing, outlooks: [Outlook]) -> Digits {
+  outlooks[crossing.across].leaves.intersection(outlooks[crossing.down].leaves)
 }
 
 // Cells are numbered row by row, so the last tie goes to the top row and then the leftmost column.

@@ -1,6 +1,7 @@
 import random
 import ./draft { Draft }
 import ./helpers { clues_of, grid_of }
+import ./level { Level }
 import ./maker
 import ./plain_pen { Move }
 import ./ride { Ride }
@@ -21,6 +22,7 @@ fn Step.as_move(self) -> Move {
 fn expect_plain_steps(grid: Grid, given: [Clue], answer: [Digit]) {
   working = work(grid, given)
   expect working.steps.map(step => step.as_move()) == plain_pen.solve(grid, given)
+  expect first_steps(grid, given).map(step => step.as_move()) == plain_pen.offers(grid, given, [])
   expect working.steps.all(step => step.digit == answer[step.cell])
   expect (working.steps.map(step => step.cell) + working.empty).sorted() == grid.white_cells()
 }
@@ -36,6 +38,10 @@ test "each step says what its two runs leave just before it" {
   ]
 }
 
+test "a step takes 9 seconds, and 3 for each combination left in its two runs" {
+  expect working_of(["92", "31"]).seconds() == 4 * 9 + 3 * ((1 + 1) + (1 + 3) + (4 + 1) + (1 + 1))
+}
+
 test "where no two runs share just one digit, there's no step" {
   rows = ["12", "21"]
   expect working_of(rows).text(grid_of(rows)) == "No more steps in ink. Cells left: 4.\n"
@@ -44,13 +50,14 @@ test "where no two runs share just one digit, there's no step" {
 test "the steps are the plain version's, whether or not the totals have one filling" (seed: u16) {
   var rng = random.new(seed)
   rows = ["..#", "...", "#.."]
-  draft = Draft.random(grid_of(rows), edit rng) else panic("a cell has only four neighbors")
+  draft =
+    Draft.random(:standard, grid_of(rows), edit rng) else panic("a cell has only four neighbors")
   expect_plain_steps(draft.grid, draft.clues, draft.answer)
 }
 
 test "a puzzle's steps are the plain version's, and the first is the place to start" {
   set_time_limit(120s)
-  edition = maker.make(each(Ride.all), each(1..=2))
+  edition = maker.make(each(Level.all), each(Ride.all), each(1..=2))
   puzzle = edition.puzzle
   expect_plain_steps(puzzle.grid, puzzle.clues, puzzle.answer)
   expect work(puzzle.grid, puzzle.clues).steps[0].cell == edition.start.cell

@@ -3,6 +3,7 @@ import cli
 import io
 import ./board
 import ./ink
+import ./level { Level }
 import ./maker
 import ./picture
 import ./places
@@ -14,15 +15,16 @@ const random_seeds = 1_000_000
 
 // Makes a cross sums puzzle that has exactly one filling, and prints it.
 data Options {
-  ride: Ride = :regular,  // about 10, 20 or 30 minutes
-  seed: Int?,             // the puzzle's number, which repeats it; random if left out
-  svg: cli.File?,         // save the puzzle as an SVG picture
-  key: cli.File?,         // save the answer as an SVG picture, with a good place to start
-  steps: Bool,            // print a worked solution, in steps that need no pencil marks
+  level: Level = :standard,  // a gentle puzzle needs no pencil marks
+  ride: Ride = :regular,     // about 10, 20 or 30 minutes
+  seed: Int?,                // the puzzle's number, which repeats it; random if left out
+  svg: cli.File?,            // save the puzzle as an SVG picture
+  key: cli.File?,            // save the answer as an SVG picture, with a good place to start
+  steps: Bool,               // print a worked solution, in steps that need no pencil marks
 }
 
 Options is cli.Cli {
-  ride as "--ride", seed as "--seed N", svg as "--svg FILE", key as "--key FILE"
+  level as "--level", ride as "--ride", seed as "--seed N", svg as "--svg FILE", key as "--key FILE"
 }
 
 // Whether a picture would take the place of the text.
@@ -36,7 +38,7 @@ fn is_printed(path: Path?) -> Bool {
 }
 
 fn run(options: Options) {
-  edition = maker.make(options.ride, options.seed else Random.below(random_seeds))
+  edition = maker.make(options.level, options.ride, options.seed else Random.below(random_seeds))
   squares = board.of(edition.puzzle)
   var outputs = List<Output>()
   if options.svg is some(file) {

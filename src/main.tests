@@ -29,7 +29,7 @@ fn expect_harmless_failure(options: Str, exit_code: Int, words: Str) {
 test "it prints the puzzle that the options name" with scenarios {
   with_tool(() => {
     run = run_command("--ride short --seed 7")
-    squares = board.text(board.of(maker.make(:short, 7).puzzle))
+    squares = board.text(board.of(maker.make(:standard, :short, 7).puzzle))
     expect run.exit_code == 0 and run.stderr == ""
     expect run.stdout == "Cross Sums\nNo. 7, short ride, about 10 minutes\n\n{squares}"
   })
@@ -40,6 +40,35 @@ test "a puzzle with no seed can be made again from its number" with scenarios {
     page = run_command("--ride short").stdout
     number = page.lines()[1].cut(',').0.trim_prefix("No. ")
     expect run_command("--ride short --seed {number}").stdout == page
+  })
+}
+
+test "the standard level is the default" with scenarios {
+  with_tool(() => {
+    run = run_command("--level standard --ride short --seed 2 --svg p.svg --key k.svg")
+    expect run == run_command("--ride short --seed 2") and all_files() == new_pictures()
+  })
+}
+
+test "--level gentle prints a puzzle that's solved in ink" with scenarios {
+  with_tool(() => {
+    run = run_command("--level gentle --ride short --seed 7 --steps")
+    squares = board.text(board.of(maker.make(:gentle, :short, 7).puzzle))
+    expect run.exit_code == 0 and run.stdout.contains("\n\n{squares}\n1. Row ")
+    expect run.stdout.ends_with(".\nSolved in ink.\n")
+  })
+}
+
+test "a wrong level is refused, and the right ones are named" with scenarios {
+  with_tool(() => expect_harmless_failure("--level easy", 2, "gentle"))
+}
+
+test "a gentle puzzle with steps is saved with its key or not at all" with scenarios {
+  (key, exit_code, words) =
+    each(("/dev/stdout", 2, "--steps"), ("missing/k.svg", 1, "missing/k.svg"))
+  with_tool(() => {
+    write_old_pictures()
+    expect_harmless_failure("--level gentle --steps --svg p.svg --key {key}", exit_code, words)
   })
 }
 
@@ -54,7 +83,7 @@ test "a wrong option prints no puzzle" with scenarios {
 test "--svg saves a picture of the puzzle that's printed" with scenarios {
   with_tool(() => {
     expect run_command("--ride short --seed 7 --svg p.svg") == run_command("--ride short --seed 7")
-    edition = maker.make(:short, 7)
+    edition = maker.make(:standard, :short, 7)
     expect read_file("p.svg") == picture.puzzle(board.of(edition.puzzle), edition.caption())
   })
 }
@@ -70,7 +99,7 @@ test "a picture that can't be saved is reported" with scenarios {
 test "--key saves the answer to the puzzle that's printed" with scenarios {
   with_tool(() => {
     expect run_command("--ride short --seed 7 --key k.svg") == run_command("--ride short --seed 7")
-    expect read_file("k.svg") == picture.key(maker.make(:short, 7))
+    expect read_file("k.svg") == picture.key(maker.make(:standard, :short, 7))
   })
 }
 
@@ -78,7 +107,7 @@ test "--steps adds the steps after an empty line, and changes nothing else" with
   with_tool(() => {
     plain = run_command("--ride short --seed 2")
     run = run_command("--ride short --seed 2 --steps --svg p.svg --key k.svg")
-    puzzle = maker.make(:short, 2).puzzle
+    puzzle = maker.make(:standard, :short, 2).puzzle
     steps = ink.work(puzzle.grid, puzzle.clues).text(puzzle.grid)
     expect run.exit_code == 0 and run.stdout == "{plain.stdout}\n{steps}"
     expect all_files() == new_pictures()
@@ -142,7 +171,7 @@ test "a key that can't be saved keeps the puzzle from being sent" with scenarios
 }
 
 fn new_pictures() -> Map<Text, List<u8>> {
-  edition = maker.make(:short, 2)
+  edition = maker.make(:standard, :short, 2)
   Map.of_pairs([
     ("p.svg", picture.puzzle(board.of(edition.puzzle), edition.caption()).into_bytes()),
     ("k.svg", picture.key(edition).into_bytes()),

@@ -1,6 +1,7 @@
 // Makes a puzzle: lays out blocks, fills in digits, and changes both until only one filling fits.
 import random { Rng }
 import ./draft { Draft }
+import ./level { Level }
 import ./pattern
 import ./pencil { Attempt }
 import ./puzzle { Puzzle }
@@ -17,34 +18,42 @@ const max_tries = 400
 const digit_proposals = 16
 
 // A puzzle, and all that's printed with it.
-pub data Edition { ride: Ride, seed: Int, puzzle: Puzzle, start: Start }
+pub data Edition { level: Level, ride: Ride, seed: Int, puzzle: Puzzle, start: Start }
 
 // Says how long the puzzle takes, and all that's needed to make it again.
 pub fn Edition.caption(self) -> Text {
   "No. {@seed}, {@ride.name} ride, about {@ride.minutes} minutes"
 }
 
-// The same ride and seed always give the same puzzle, also after an update. So no change may alter
-// a choice that's made here, or in the layout, the drafts or the simulated reader's seconds.
-pub fn make(ride: Ride, seed: Int) -> Edition {
+// The same level, ride and seed always give the same puzzle, also after an update. So no change may
+// alter a choice that's made here, or in the layout, the drafts or either simulated reader.
+pub fn make(level: Level, ride: Ride, seed: Int) -> Edition {
   claim result.start.is_sound(result.puzzle)
   claim pattern.suits(result.puzzle.grid, ride)
-  claim result.ride == ride and result.seed == seed
+  claim result.level == level and result.ride == ride and result.seed == seed
 
-  // The simulated reader reaches the answer from the printed totals, in about one ride.
-  claim pencil.work(result.puzzle.grid, result.puzzle.clues).ends_with(result.puzzle.answer)
-  claim takes_one_ride(pencil.work(result.puzzle.grid, result.puzzle.clues), ride)
+  // The level's reader reaches the answer from the printed totals, in about one ride.
+  claim level.attempt(result.puzzle.grid, result.puzzle.clues).ends_with(result.puzzle.answer)
+  claim takes_one_ride(level.attempt(result.puzzle.grid, result.puzzle.clues), ride)
 
-  var rng = random.new(seed)
+  // Each level has its own numbers, or one day's two puzzles would give away each other's digits.
+  var rng = match level {
+    :gentle => random.stream(seed, 1)
+    :standard => random.new(seed)
+  }
+
   loop {
-    first = Draft.random(pattern.lay_out(ride, edit rng), edit rng) else continue
+    first = Draft.random(level, pattern.lay_out(ride, edit rng), edit rng) else continue
     draft = repair(first, edit rng) else continue
     if not ride.is_about(draft.attempt.seconds) { continue }
+    if not level.has_enough_starts(draft.grid, draft.clues) { continue }
     puzzle = Puzzle.of(draft.grid, draft.answer) catch flaw {
       panic("a draft that was solved without guessing failed the complete check: {flaw}")
     }
 
-    if start.find(puzzle) is some(place) { return Edition { ride, seed, puzzle, start: place } }
+    if start.find(puzzle) is some(place) {
+      return Edition { level, ride, seed, puzzle, start: place }
+    }
   }
 }
 
@@ -54,7 +63,7 @@ spec fn takes_one_ride(attempt: Attempt, ride: Ride) -> Bool {
   attempt.doubt() == 0 and 100 * (attempt.seconds - ride_seconds).abs() <= 15 * ride_seconds
 }
 
-// Changes the draft near its trouble, until a reader could solve it without guessing.
+// Changes the draft near its trouble, until its level's reader could solve it without guessing.
 fn repair(take first: Draft, edit rng: Rng) -> Draft? {
   claim if result is some(repaired) { pattern.still_suits((old first).grid, repaired.grid) }
   claim if result is some(repaired) { repaired.attempt.doubt() == 0 }

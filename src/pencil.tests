@@ -28,7 +28,7 @@ test "a look that helps takes 6 seconds, and 3 for each combination left and eac
 
 test "a plain reader gets as far with random digits, in the same time" (ride: Ride, seed: u16) {
   var rng = random.new(seed)
-  draft = Draft.random(pattern.lay_out(ride, edit rng), edit rng) else return
+  draft = Draft.random(:standard, pattern.lay_out(ride, edit rng), edit rng) else return
   worked = work(draft.grid, draft.clues)
   reading = plain_reader.solve(draft.grid, draft.clues)
   expect worked.marks.map(set => set.list().map(digit => Int(digit))) == reading.marks

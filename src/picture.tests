@@ -21,7 +21,7 @@ test "the puzzle has its blocks, and each total beside its run" {
 test "the key has the same totals, every digit, and a ring on the place to start" {
   solved = puzzle_of(["92", "31"])
   place = start.find(solved) else panic("there's a start")
-  svg = key(Edition { ride: :short, seed: 1, puzzle: solved, start: place })
+  svg = key(Edition { level: :standard, ride: :short, seed: 1, puzzle: solved, start: place })
   expect lines_of_class(svg, "total") == lines_of_class(puzzle(board.of(solved), ""), "total")
   expect lines_of_class(svg, "digit") == [
     "<text class='digit' x='72' y='81' font-size='26'>9</text>",
