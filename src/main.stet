@@ -42,7 +42,8 @@ fn run(options: Options) {
   squares = board.of(edition.puzzle)
   var outputs = List<Output>()
   if options.svg is some(file) {
-    outputs.push(Output { path: file.path(), svg: picture.puzzle(squares, edition.caption()) })
+    svg = picture.puzzle(squares, edition.caption(), edition.level)
+    outputs.push(Output { path: file.path(), svg })
   }
 
   if options.key is some(file) {

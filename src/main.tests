@@ -59,6 +59,19 @@ test "--level gentle prints a puzzle that's solved in ink" with scenarios {
   })
 }
 
+test "a gentle puzzle says so in the text and in both pictures" with scenarios {
+  with_tool(() => {
+    run = run_command("--level gentle --ride short --seed 7 --svg p.svg --key k.svg")
+    caption = "No. 7, gentle, short ride, about 10 minutes"
+    expect run.stdout.lines()[1] == caption
+    for name in ["p.svg", "k.svg"] {
+      svg = read_file(name) else panic("{name} wasn't saved")
+      expect svg.contains(">{caption}<")
+      expect svg.contains(">You need no pencil marks.<") == (name == "p.svg")
+    }
+  })
+}
+
 test "a wrong level is refused, and the right ones are named" with scenarios {
   with_tool(() => expect_harmless_failure("--level easy", 2, "gentle"))
 }
@@ -84,7 +97,8 @@ test "--svg saves a picture of the puzzle that's printed" with scenarios {
   with_tool(() => {
     expect run_command("--ride short --seed 7 --svg p.svg") == run_command("--ride short --seed 7")
     edition = maker.make(:standard, :short, 7)
-    expect read_file("p.svg") == picture.puzzle(board.of(edition.puzzle), edition.caption())
+    expect read_file("p.svg")
+      == picture.puzzle(board.of(edition.puzzle), edition.caption(), :standard)
   })
 }
 
@@ -173,7 +187,7 @@ test "a key that can't be saved keeps the puzzle from being sent" with scenarios
 fn new_pictures() -> Map<Text, List<u8>> {
   edition = maker.make(:standard, :short, 2)
   Map.of_pairs([
-    ("p.svg", picture.puzzle(board.of(edition.puzzle), edition.caption()).into_bytes()),
+    ("p.svg", picture.puzzle(board.of(edition.puzzle), edition.caption(), :standard).into_bytes()),
     ("k.svg", picture.key(edition).into_bytes()),
   ])
 }

@@ -22,7 +22,8 @@ pub data Edition { level: Level, ride: Ride, seed: Int, puzzle: Puzzle, start: S
 
 // Says how long the puzzle takes, and all that's needed to make it again.
 pub fn Edition.caption(self) -> Text {
-  "No. {@seed}, {@ride.name} ride, about {@ride.minutes} minutes"
+  level_word: Str = if @level == :gentle { "gentle, " } else { "" }
+  "No. {@seed}, {level_word}{@ride.name} ride, about {@ride.minutes} minutes"
 }
 
 // The same level, ride and seed always give the same puzzle, also after an update. So no change may

@@ -2,6 +2,7 @@
 import markup
 import ./board { Board, Totals }
 import ./grid { Grid }
+import ./level { Level }
 import ./maker { Edition }
 
 const cell_size = 48
@@ -14,13 +15,14 @@ const block_gray: Str = "#555"
 const corner_gray: Str = "#ddd"
 const tint: Str = "#ffeeaa"
 
-pub fn puzzle(squares: Board, caption: Str) -> Text {
-  rules: List<Text> = [
+pub fn puzzle(squares: Board, caption: Str, level: Level) -> Text {
+  var rules: List<Text> = [
     "Put a digit from 1 to 9 in each white cell.",
     "Each run adds up to the total to its left or above it.",
     "No digit repeats in a run. You never need to guess.",
   ]
 
+  if level == :gentle { rules.push("You need no pencil marks.") }
   page("Cross Sums", caption, squares, [], rules)
 }
 

@@ -6,7 +6,7 @@ fn lines_of_class(svg: Str, class: Str) -> List<Text> {
 }
 
 test "the puzzle has its blocks, and each total beside its run" {
-  svg = puzzle(board.of(puzzle_of(["12", "35"])), "No. 1")
+  svg = puzzle(board.of(puzzle_of(["12", "35"])), "No. 1", :standard)
   expect lines_of_class(svg, "block").size == 5
   expect lines_of_class(svg, "digit").is_empty() and lines_of_class(svg, "start").is_empty()
   expect lines_of_class(svg, "total")
@@ -22,7 +22,8 @@ test "the key has the same totals, every digit, and a ring on the place to start
   solved = puzzle_of(["92", "31"])
   place = start.find(solved) else panic("there's a start")
   svg = key(Edition { level: :standard, ride: :short, seed: 1, puzzle: solved, start: place })
-  expect lines_of_class(svg, "total") == lines_of_class(puzzle(board.of(solved), ""), "total")
+  expect lines_of_class(svg, "total")
+    == lines_of_class(puzzle(board.of(solved), "", :standard), "total")
   expect lines_of_class(svg, "digit") == [
     "<text class='digit' x='72' y='81' font-size='26'>9</text>",
     "<text class='digit' x='120' y='81' font-size='26'>2</text>",
