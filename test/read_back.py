@@ -2,7 +2,7 @@
 """Reads the built program's text and pictures as a reader would, and checks every rule on them.
 
 It shares no code with the program, and has a solver of its own. An argument sets how many seeds
-to try for each ride.
+to try for each level and ride.
 """
 import os
 import re
@@ -10,7 +10,7 @@ import subprocess
 import sys
 import xml.etree.ElementTree as xml
 from functools import cache
-from itertools import combinations, permutations
+from itertools import combinations, permutations, product
 
 CELL = 48
 TINT = "#ffeeaa"
@@ -23,6 +23,8 @@ RULES = [
     "Each run adds up to the total to its left or above it.",
     "No digit repeats in a run. You never need to guess.",
 ]
+LEVEL_WORDS = {"gentle": "gentle, ", "standard": ""}
+LEVEL_RULES = {"gentle": ["You need no pencil marks."], "standard": []}
 
 
 def shapes(svg, kind, x="x", y="y", attribute="class"):
@@ -147,16 +149,17 @@ def reason(run, total):
     return f"{subject} can only use {', '.join(digits[:-1])} and {digits[-1]}."
 
 
-def check_start(key, white, totals, answer):
-    def runs_at(cell):
-        """The run across, and then the run down."""
-        return sorted((run for run in totals if cell in run), key=lambda run: run[1][0] - run[0][0])
+def runs_at(cell, totals):
+    """The run across, and then the run down."""
+    return sorted((run for run in totals if cell in run), key=lambda run: run[1][0] - run[0][0])
 
+
+def check_start(key, white, totals, answer):
     def shared(cell):
-        return set.intersection(*(usable(totals[run], len(run)) for run in runs_at(cell)))
+        return set.intersection(*(usable(totals[run], len(run)) for run in runs_at(cell, totals)))
 
     def effort(cell):
-        runs = runs_at(cell)
+        runs = runs_at(cell, totals)
         return sum(len(ways(totals[run], len(run))) for run in runs), sum(map(len, runs))
 
     [(start, _, _)] = shapes(key, "start", "cx", "cy")
@@ -164,7 +167,7 @@ def check_start(key, white, totals, answer):
     least = min(effort(cell) for cell in white if len(shared(cell)) == 1)
     assert effort(start) == least, "there's an easier place to start"
 
-    across, down = runs_at(start)
+    across, down = runs_at(start, totals)
     tinted = {cell for cell, _, _ in shapes(key, TINT, attribute="fill")}
     assert tinted == set(across + down), "the tint isn't on the start's two runs"
     [digit] = answer[start]
@@ -176,16 +179,63 @@ def check_start(key, white, totals, answer):
     ], "the key's reasons are wrong"
 
 
-def check(ride, seed):
-    command = [os.environ["PROGRAM"], "--ride", ride, "--seed", str(seed)]
-    printed = subprocess.check_output(command + ["--svg", "p.svg", "--key", "k.svg"], text=True)
+def steps_on_offer(white, totals, written):
+    """Returns each step's combinations, lengths, cell, digit and words, with the next one first."""
+    left, leaves, offers = {}, {}, []
+    for run, total in totals.items():
+        used = {written[cell] for cell in run if cell in written}
+        left[run] = [digits for digits in ways(total, len(run)) if used <= set(digits)]
+        leaves[run] = set().union(*left[run]) - used
+    for cell in white - written.keys():
+        across, down = runs_at(cell, totals)
+        if len(shared := leaves[across] & leaves[down]) == 1:
+            [digit] = shared
+            reasons = [
+                f"{totals[run]} {way} leaves {' '.join(map(str, sorted(leaves[run])))}"
+                for run, way in ((across, "across"), (down, "down"))
+            ]
+            words = f"Row {cell[0]}, column {cell[1]}: {'; '.join(reasons)}; write {digit}."
+            offers.append((len(left[across] + left[down]), len(across + down), cell, digit, words))
+    return sorted(offers)
+
+
+def solve_in_ink(white, totals):
+    """Returns the digits in the order that they're written, the lines to print and the seconds."""
+    written, lines, seconds = {}, [], 0
+    while offers := steps_on_offer(white, totals, written):
+        combinations_left, _, cell, digit, words = offers[0]
+        written[cell] = digit
+        lines.append(f"{len(written)}. {words}")
+        seconds += 9 + 3 * combinations_left
+    empty = len(white) - len(written)
+    lines.append(f"No more steps in ink. Cells left: {empty}." if empty else "Solved in ink.")
+    return written, lines, seconds
+
+
+def check_steps(level, ride, printed, key, white, totals, answer):
+    written, lines, seconds = solve_in_ink(white, totals)
+    assert printed == "".join(f"{line}\n" for line in lines), "the steps are wrong"
+    assert all(answer[cell] == {digit} for cell, digit in written.items()), "a digit isn't the key's"
+    [(start, _, _)] = shapes(key, "start", "cx", "cy")
+    assert next(iter(written)) == start, "the first step isn't the circled cell"
+    if level == "gentle":
+        assert written.keys() == white, "it can't be finished in ink"
+        assert len(steps_on_offer(white, totals, {})) >= 3, "there are too few first steps"
+        assert abs(seconds - 60 * MINUTES[ride]) <= 9 * MINUTES[ride], "it doesn't last one ride"
+
+
+def check(level, ride, seed):
+    command = [os.environ["PROGRAM"], "--level", level, "--ride", ride, "--seed", str(seed)]
+    command += ["--steps", "--svg", "p.svg", "--key", "k.svg"]
+    printed, _, steps = subprocess.check_output(command, text=True).rpartition("\n\n")
     puzzle, key, side = xml.parse("p.svg"), xml.parse("k.svg"), SIDES[ride]
 
     lines = printed.splitlines()
-    caption = f"No. {seed}, {ride} ride, about {MINUTES[ride]} minutes"
+    caption = f"No. {seed}, {LEVEL_WORDS[level]}{ride} ride, about {MINUTES[ride]} minutes"
+    rules = RULES + LEVEL_RULES[level]
     assert lines[:3] == ["Cross Sums", caption, ""], "the text's heading is wrong"
     assert sentences(key)[:2] == ["Cross Sums: the key", caption], "the key's heading is wrong"
-    assert sentences(puzzle) == ["Cross Sums", caption] + RULES, "the puzzle's words are wrong"
+    assert sentences(puzzle) == ["Cross Sums", caption] + rules, "the puzzle's words are wrong"
 
     white, totals = read_picture(puzzle, side)
     assert read_picture(key, side) == (white, totals), "the key is for another puzzle"
@@ -198,9 +248,10 @@ def check(ride, seed):
     assert solve_without_guessing(white, totals) == answer, "the key isn't the only filling"
 
     check_start(key, white, totals, answer)
+    check_steps(level, ride, steps, key, white, totals, answer)
 
 
-for ride in SIDES:
+for level, ride in product(LEVEL_WORDS, SIDES):
     for seed in range(int(sys.argv[1]) if sys.argv[1:] else 6):
-        print(ride, seed, flush=True)
-        check(ride, seed)
+        print(level, ride, seed, flush=True)
+        check(level, ride, seed)
