@@ -24,6 +24,9 @@ expect_text out 'No. 1, regular ride, about 20 minutes'
 for seed in -9223372036854775808 9223372036854775807; do
   expect_exit 0 "$PROGRAM" --ride long --seed "$seed"
   expect_text out "No. $seed, long ride"
+  expect_exit 0 "$PROGRAM" --level gentle --ride long --seed "$seed" --steps
+  expect_text out "No. $seed, gentle, long ride"
+  expect_text out 'Solved in ink.'
 done
 
 expect_exit 2 "$PROGRAM" --ride forever
