@@ -75,7 +75,7 @@ pub spec fn Clue.passes_through(self, cell: Size, direction: Direction) -> Bool 
 // The positions, in a list of clues, of the two that cross at a cell.
 pub data Crossing { across: Size, down: Size }
 
-spec fn Crossing.finds(self, given: [Clue], cell: Size, direction: Direction) -> Bool {
+pub spec fn Crossing.finds(self, given: [Clue], cell: Size, direction: Direction) -> Bool {
   index = if direction == :across { @across } else { @down }
   index < given.size and given[index].passes_through(cell, direction)
 }

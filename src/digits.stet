@@ -45,6 +45,14 @@ pub fn Digits.difference(self, other: Digits) -> Digits {
   Digits { bits: @bits & ~other.bits }
 }
 
+pub fn Digits.includes(self, other: Digits) -> Bool {
+  claim result == every digit: Digit {
+    if other.has(digit) { @has(digit) }
+  }
+
+  other.difference(self).is_empty()
+}
+
 pub fn Digits.is_empty(self) -> Bool { @bits == 0 }
 
 pub fn Digits.size(self) -> Int { @bits.count_ones() }

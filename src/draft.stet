@@ -3,6 +3,7 @@ import random { Rng }
 import ./clues { Clue, Filling }
 import ./digits { Digit, Digits }
 import ./grid { Direction, Grid }
+import ./ink
 import ./level { Level }
 import ./pattern
 import ./pencil { Attempt }
@@ -22,9 +23,12 @@ pub type Draft {
   claim if clues.fits(@grid, @clues, @answer) and @attempt.doubt() == 0 {
     @attempt.ends_with(@answer)
   }
+  claim if @level == :gentle and clues.fits(@grid, @clues, @answer) and @attempt.doubt() == 0 {
+    ink.finishes(ink.work(@grid, @clues).steps, @grid, @clues, @answer)
+  }
 
 pub fn Draft.new(level: Level, take grid: Grid, take answer: Filling) -> Draft {
-  claim result.grid == old grid
+  claim result.level == level and result.grid == old grid
 
   given = clues.of_filling(grid, answer)
   attempt = level.attempt(grid, given)
@@ -39,7 +43,7 @@ pub fn Draft.new(level: Level, take grid: Grid, take answer: Filling) -> Draft {
 
 // Fills the grid with random digits. Returns none if it comes to a cell with no digit left.
 pub fn Draft.random(level: Level, grid: Grid, edit rng: Rng) -> Draft? {
-  claim if result is some(draft) { draft.grid == grid }
+  claim if result is some(draft) { draft.level == level and draft.grid == grid }
 
   var answer = List.filled(grid.size(), Digit(0))
   for cell in grid.white_cells() {
@@ -70,7 +74,7 @@ pub fn Draft.near(self, cells: [Size]) -> List<Size> {
 
 // Returns none if the cell's two runs already have every digit.
 pub fn Draft.with_other_digit(self, cell: Size, edit rng: Rng) -> Draft? {
-  claim if result is some(next) { next.grid == @grid }
+  claim if result is some(next) { next.level == @level and next.grid == @grid }
 
   var answer = copy @answer
   answer[cell] = try rng.choice(free_digits(@grid, @answer, cell).list())
@@ -79,7 +83,9 @@ pub fn Draft.with_other_digit(self, cell: Size, edit rng: Rng) -> Draft? {
 
 // Blocks only shorten runs, so the digits that are left still don't repeat.
 pub fn Draft.with_block(self, cell: Size) -> Draft? {
-  claim if result is some(next) { pattern.still_suits(@grid, next.grid) }
+  claim if result is some(next) {
+    next.level == @level and pattern.still_suits(@grid, next.grid)
+  }
 
   grid = try pattern.with_block(@grid, cell)
   Draft(@level, grid, List.filled_by(grid.size(), at => if grid.white[at] {

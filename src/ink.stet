@@ -1,18 +1,84 @@
 // Works a puzzle with a pen and no pencil marks. A step fills an empty cell whose two runs leave
 // exactly one digit in common, and nothing else counts.
+part proofs/ink
+
 import ./clues { Clue, Crossing, Filling }
 import ./combinations
-import ./digits { Digit, Digits }
+import ./digits { Digit, Digits, allows }
 import ./grid { Grid }
 
 const seconds_per_step = 9
 const seconds_per_combination = 3
 
 // What a reader can tell about one run, from its total and the digits that are written in it.
-pub data Outlook { total: Int, length: Size, combinations_left: Size, leaves: Digits }
+pub type Outlook {
+  total: Int,
+  length: Size,
+  written: Digits,
+  combinations_left: Size,
+  leaves: Digits,
+}
+  // A run leaves the digits of its combinations left, less those that are written in it.
+  claim every digit: Digit {
+    @leaves.has(digit)
+      == (not @written.has(digit)
+        and any set: Digits { is_left(set, @total, @length, @written) and set.has(digit) })
+  }
+  claim 0 <= @total <= 45 and @length <= 9
+  claim @combinations_left
+    == combinations.making(@total, @length).count(set => is_left(set, @total, @length, @written))
+
+// Whether these digits make the total in this length, and include all that are written.
+spec fn is_left(set: Digits, total: Int, length: Size, written: Digits) -> Bool {
+  not set.has(0) and set.size() == length and set.total() == total and every digit: Digit {
+    if written.has(digit) { set.has(digit) }
+  }
+}
+
+// Whether it has this run's total and length, and just the digits that these steps wrote in it.
+spec fn Outlook.is_of(self, clue: Clue, done: [Step]) -> Bool {
+  @total == clue.total and @length == clue.run.cells.size and every digit: Digit {
+    @written.has(digit)
+      == any step in done { step.digit == digit and clue.run.cells.has(step.cell) }
+  }
+}
 
 // The outlooks are from just before the digit is written.
 pub data Step { cell: Size, digit: Digit, across: Outlook, down: Outlook }
+
+// Whether this is a step in ink, once the others are done.
+spec fn Step.follows(self, grid: Grid, given: [Clue], done: [Step]) -> Bool {
+  grid.is_white(@cell)
+    and not is_filled(@cell, done)
+    and (any clue in given {
+      clue.passes_through(@cell, :across) and @across.is_of(clue, done)
+    })
+    and (any clue in given {
+      clue.passes_through(@cell, :down) and @down.is_of(clue, done)
+    })
+    and every digit: Digit {
+      (@across.leaves.has(digit) and @down.leaves.has(digit)) == (digit == @digit)
+    }
+}
+
+spec fn is_filled(cell: Size, done: [Step]) -> Bool {
+  any step in done { step.cell == cell }
+}
+
+spec fn all_follow(steps: [Step], grid: Grid, given: [Clue]) -> Bool {
+  every at, step in steps { step.follows(grid, given, steps[..at]) }
+}
+
+spec fn agree_with(steps: [Step], filling: [Digit]) -> Bool {
+  every step in steps { clues.digit_at(filling, step.cell) == step.digit }
+}
+
+// Whether each step follows from those before it, and between them they write the whole answer.
+pub spec fn finishes(steps: [Step], grid: Grid, given: [Clue], answer: [Digit]) -> Bool {
+  all_follow(steps, grid, given) and agree_with(steps, answer) and every cell: Size {
+    if grid.is_white(cell) { is_filled(cell, steps) }
+  }
+}
 
 fn Step.combinations_left(self) -> Int { @across.combinations_left + @down.combinations_left }
 
@@ -26,38 +92,164 @@ pub fn Working.seconds(self) -> Int {
   @steps.sum(step => seconds_per_step + seconds_per_combination * step.combinations_left())
 }
 
+// Whether each step follows from those before it, and `empty` has the white cells that none fills.
+spec fn is_progress(steps: [Step], empty: [Size], grid: Grid, given: [Clue]) -> Bool {
+  all_follow(steps, grid, given) and every cell: Size {
+    empty.has(cell) == (grid.is_white(cell) and not is_filled(cell, steps))
+  }
+}
+
 pub fn work(grid: Grid, given: [Clue]) -> Working {
+  spec has_its_clues = clues.belong_to(grid, given)
+  claim if has_its_clues { is_progress(result.steps, result.empty, grid, given) }
+
+  // No digit ever has to be crossed out, since each is in every filling that fits.
+  claim every filling: Filling {
+    if has_its_clues and clues.fits(grid, given, filling) {
+      agree_with(result.steps, filling) and allows(result.possible, filling)
+    }
+  }
+
+  claim every cell in result.empty {
+    cell < result.possible.size and result.possible[cell].single() is none
+  }
+
   crossings = clues.by_cell(grid, given)
-  var written = List.filled(grid.size(), Digit(0))
-  var outlooks = given.map(clue => look_at(clue, written))
+  var outlooks = given.map(clue => look_at(clue, Digits.empty()))
   var steps = List<Step>(), empty = grid.white_cells()
   while easiest(on_offer(empty, crossings, outlooks)) is some(step) {
-    written[step.cell] = step.digit
+    invariant are_of(outlooks, given, steps)
+    invariant if has_its_clues { is_progress(steps, empty, grid, given) }
+
+    prove if has_its_clues { step.follows(grid, given, steps) } by {
+      prove empty.has(step.cell) and step.is_offered(crossings, outlooks)
+      offer_follows(step, grid, given, steps, crossings, outlooks)
+    }
+
+    proof one_more_step(steps, step, grid, given)
+    spec before = outlooks
+    write(step, given, edit outlooks)
+    proof outlooks_keep_up(before, outlooks, given, steps, step)
     empty.retain(cell => cell != step.cell)
-    Crossing { across, down } = crossings[step.cell]
-    outlooks[across] = look_at(given[across], written)
-    outlooks[down] = look_at(given[down], written)
     steps.push(step)
   }
 
-  var possible = written.map(digit => Digits.only(digit))
-  for cell in empty { possible[cell] = in_common(crossings[cell], outlooks) }
+  possible = possible_digits(steps, empty, crossings, outlooks)
+  prove every filling: Filling {
+    if has_its_clues and clues.fits(grid, given, filling) {
+      agree_with(steps, filling) and allows(possible, filling)
+    }
+  } by {
+    steps_are_right(steps, grid, given, filling)
+    prove every cell in empty { in_common(crossings[cell], outlooks).has(filling[cell]) } by {
+      spec (across, down) = (crossings[cell].across, crossings[cell].down)
+      runs_are_filled(grid, given, filling)
+      leaves_the_right_digit(outlooks[across], given[across], steps, filling, cell)
+      leaves_the_right_digit(outlooks[down], given[down], steps, filling, cell)
+    }
+
+    prove every cell in 0..possible.size { possible[cell].has(filling[cell]) }
+  }
 
   Working { steps, empty, possible }
 }
 
+fn possible_digits(
+  steps: [Step],
+  empty: [Size],
+  crossings: [Crossing],
+  outlooks: [Outlook],
+) -> List<Digits> {
+  claim result.size == crossings.size
+  claim every cell in empty {
+    cell < result.size and result[cell] == in_common(crossings[cell], outlooks)
+  }
+
+  claim every cell in 0..result.size { empty.has(cell) or shows_digit(result[cell], cell, steps) }
+
+  var possible = List.filled(crossings.size, Digits.only(0))
+  for at, step in steps {
+    invariant every cell in 0..possible.size { shows_digit(possible[cell], cell, steps[..at]) }
+
+    possible[step.cell] = Digits.only(step.digit)
+  }
+
+  for cell in empty { possible[cell] = in_common(crossings[cell], outlooks) }
+  possible
+}
+
+// Brings the outlooks of the step's two runs up to date.
+fn write(step: Step, given: [Clue], edit outlooks: [Outlook]) {
+  require outlooks.size == given.size
+  claim every index, clue in given { outlooks[index].is_after((old outlooks)[index], clue, step) }
+
+  for index, clue in given {
+    invariant every at in 0..index { outlooks[at].is_after((old outlooks)[at], given[at], step) }
+    invariant every at in index..given.size { outlooks[at] == (old outlooks)[at] }
+
+    if clue.run.cells.has(step.cell) {
+      outlooks[index] = look_at(clue, outlooks[index].written.union(Digits.only(step.digit)))
+    }
+  }
+}
+
+// Whether each of these could be the first step, and each is in another cell.
+pub spec fn are_first_steps(steps: [Step], grid: Grid, given: [Clue]) -> Bool {
+  rises(steps.map(step => step.cell)) and every step in steps { step.follows(grid, given, []) }
+}
+
+spec fn rises(cells: [Size]) -> Bool {
+  every i in 0..cells.size {
+    every j in 0..i { cells[j] < cells[i] }
+  }
+}
+
 // The steps that are on offer before anything is written.
 pub fn first_steps(grid: Grid, given: [Clue]) -> List<Step> {
-  blank = List.filled(grid.size(), Digit(0))
-  on_offer(grid.white_cells(), clues.by_cell(grid, given), given.map(clue => look_at(clue, blank)))
+  claim if clues.belong_to(grid, given) { are_first_steps(result, grid, given) }
+
+  crossings = clues.by_cell(grid, given)
+  outlooks = given.map(clue => look_at(clue, Digits.empty()))
+  offers = on_offer(grid.white_cells(), crossings, outlooks)
+  prove every step in offers {
+    if clues.belong_to(grid, given) { step.follows(grid, given, []) }
+  } by {
+    offer_follows(step, grid, given, [], crossings, outlooks)
+  }
+
+  offers
 }
 
 fn on_offer(empty: [Size], crossings: [Crossing], outlooks: [Outlook]) -> List<Step> {
-  empty.filter_map(cell => {
+  claim every step in result {
+    empty.has(step.cell) and step.is_offered(crossings, outlooks)
+  }
+
+  claim if result.is_empty() {
+    every cell in empty { in_common(crossings[cell], outlooks).single() is none }
+  }
+
+  claim if rises(empty) { rises(result.map(step => step.cell)) }
+
+  var offers = List<Step>()
+  for at, cell in empty {
+    invariant every step in offers {
+      empty[..at].has(step.cell) and step.is_offered(crossings, outlooks)
+    }
+
+    invariant if rises(empty) { rises(offers.map(step => step.cell)) }
+
     crossing = crossings[cell]
-    digit = try in_common(crossing, outlooks).single()
-    Step { cell, digit, across: outlooks[crossing.across], down: outlooks[crossing.down] }
-  })
+    digit = in_common(crossing, outlooks).single() else continue
+    offers.push(Step {
+      cell,
+      digit,
+      across: outlooks[crossing.across],
+      down: outlooks[crossing.down],
+    })
+  }
+
+  offers
 }
 
 fn in_common(crossing: Crossing, outlooks: [Outlook]) -> Digits {
@@ -71,23 +263,30 @@ fn easiest(offers: [Step]) -> Step? {
   )
 }
 
-// An empty cell has 0 in `written`.
-fn look_at(clue: Clue, written: [Digit]) -> Outlook {
-  var used = Digits.empty()
-  for cell in clue.run.cells {
-    if written[cell] != 0 { used = used.union(Digits.only(written[cell])) }
-  }
+fn look_at(clue: Clue, written: Digits) -> Outlook {
+  claim result.total == clue.total and result.length == clue.run.cells.size
+  claim result.written == written
 
   length = clue.run.cells.size
+  ways = combinations.making(clue.total, length)
   var combinations_left: Size = 0, usable = Digits.empty()
-  for combination in combinations.making(clue.total, length) {
-    if used.difference(combination).is_empty() {
+  for at, combination in ways {
+    invariant every digit: Digit {
+      usable.has(digit)
+        == any set in ways[..at] { is_left(set, clue.total, length, written) and set.has(digit) }
+    }
+
+    invariant combinations_left
+      == ways[..at].count(set => is_left(set, clue.total, length, written))
+
+    if combination.includes(written) {
       combinations_left += 1
       usable = usable.union(combination)
     }
   }
 
-  Outlook { total: clue.total, length, combinations_left, leaves: usable.difference(used) }
+  leaves = usable.difference(written)
+  Outlook { total: clue.total, length, written, combinations_left, leaves }
 }
 
 // Explains each step in a line, and then says whether they finish the puzzle.

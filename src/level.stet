@@ -1,5 +1,6 @@
 // How a puzzle is meant to be solved: a gentle one in ink, and a standard one with a pencil.
-import ./clues { Clue }
+import ./clues { Clue, Filling }
+import ./digits { Digits }
 import ./grid { Grid }
 import ./ink
 import ./pencil { Attempt }
@@ -11,9 +12,35 @@ const least_gentle_starts = 3
 
 // How far this level's reader gets, and how long that takes.
 pub fn Level.attempt(self, grid: Grid, given: [Clue]) -> Attempt {
+  claim every filling: Filling {
+    if clues.belong_to(grid, given) and clues.fits(grid, given, filling) {
+      digits.allows(result.marks, filling)
+    }
+  }
+
+  // A pen only ends with the answer if its steps have written all of it.
+  claim every answer: Filling {
+    if self == :gentle
+        and clues.belong_to(grid, given)
+        and clues.fits(grid, given, answer)
+        and result.ends_with(answer) {
+      ink.finishes(ink.work(grid, given).steps, grid, given, answer)
+    }
+  }
+
   match self {
     :gentle => {
       working = ink.work(grid, given)
+      prove every answer: Filling {
+        if (Attempt { marks: working.possible, seconds: 0 }).ends_with(answer) {
+          working.empty.is_empty()
+        }
+      } by {
+        prove if working.empty.first() is some(cell) {
+          working.possible[cell] != Digits.only(answer[cell])
+        }
+      }
+
       Attempt { marks: working.possible, seconds: working.seconds() }
     }
     :standard => pencil.work(grid, given)

@@ -1,6 +1,7 @@
 // Makes a puzzle: lays out blocks, fills in digits, and changes both until only one filling fits.
 import random { Rng }
 import ./draft { Draft }
+import ./ink { Step }
 import ./level { Level }
 import ./pattern
 import ./pencil { Attempt }
@@ -37,6 +38,15 @@ pub fn make(level: Level, ride: Ride, seed: Int) -> Edition {
   claim level.attempt(result.puzzle.grid, result.puzzle.clues).ends_with(result.puzzle.answer)
   claim takes_one_ride(level.attempt(result.puzzle.grid, result.puzzle.clues), ride)
 
+  // For a gentle puzzle, that's by steps in ink alone, and three cells are on offer as the first.
+  claim if level == :gentle {
+    finishes_in_ink(ink.work(result.puzzle.grid, result.puzzle.clues).steps, result.puzzle)
+  }
+
+  claim if level == :gentle {
+    are_three_starts(ink.first_steps(result.puzzle.grid, result.puzzle.clues), result.puzzle)
+  }
+
   // Each level has its own numbers, or one day's two puzzles would give away each other's digits.
   var rng = match level {
     :gentle => random.stream(seed, 1)
@@ -64,10 +74,20 @@ spec fn takes_one_ride(attempt: Attempt, ride: Ride) -> Bool {
   attempt.doubt() == 0 and 100 * (attempt.seconds - ride_seconds).abs() <= 15 * ride_seconds
 }
 
+spec fn finishes_in_ink(steps: [Step], puzzle: Puzzle) -> Bool {
+  ink.finishes(steps, puzzle.grid, puzzle.clues, puzzle.answer)
+}
+
+spec fn are_three_starts(steps: [Step], puzzle: Puzzle) -> Bool {
+  steps.size >= 3 and ink.are_first_steps(steps, puzzle.grid, puzzle.clues)
+}
+
 // Changes the draft near its trouble, until its level's reader could solve it without guessing.
 fn repair(take first: Draft, edit rng: Rng) -> Draft? {
   claim if result is some(repaired) { pattern.still_suits((old first).grid, repaired.grid) }
-  claim if result is some(repaired) { repaired.attempt.doubt() == 0 }
+  claim if result is some(repaired) {
+    repaired.level == (old first).level and repaired.attempt.doubt() == 0
+  }
 
   var draft = first, setbacks = 0
   for _ in 0..max_tries {
@@ -87,7 +107,9 @@ fn repair(take first: Draft, edit rng: Rng) -> Draft? {
 
 // Tries other digits in the runs that pass through the trouble, and perhaps blocks right on it.
 fn propose(draft: Draft, with_blocks: Bool, edit rng: Rng) -> List<Draft> {
-  claim every change in result { pattern.still_suits(draft.grid, change.grid) }
+  claim every change in result {
+    change.level == draft.level and pattern.still_suits(draft.grid, change.grid)
+  }
 
   trouble = draft.trouble()
   nearby = draft.near(trouble)

@@ -1,0 +1,133 @@
+// Why each step in ink follows from those before it, and writes the right digit.
+part of ink
+
+// However the run is filled in, its digits are a combination that's left. So it leaves the digit of
+// each cell that's still empty.
+proof fn leaves_the_right_digit(
+  outlook: Outlook,
+  clue: Clue,
+  done: [Step],
+  filling: [Digit],
+  cell: Size,
+) {
+  require outlook.is_of(clue, done), clues.fills_run(filling, clue), agree_with(done, filling)
+  require clue.run.cells.has(cell), not is_filled(cell, done)
+  claim outlook.leaves.has(filling[cell])
+
+  combinations.none_is_missed(filling, clue.run.cells, clue.total)
+  spec set = combinations.digits_in(filling, clue.run.cells)
+  prove is_left(set, outlook.total, outlook.length, outlook.written) and set.has(filling[cell])
+  prove not outlook.written.has(filling[cell])
+}
+
+proof fn runs_are_filled(grid: Grid, given: [Clue], filling: [Digit]) {
+  require clues.belong_to(grid, given), clues.fits(grid, given, filling)
+  claim every clue in given { clues.fills_run(filling, clue) } by { prove grid.is_run(clue.run) }
+}
+
+proof fn steps_are_right(steps: [Step], grid: Grid, given: [Clue], filling: [Digit]) {
+  require clues.belong_to(grid, given), clues.fits(grid, given, filling)
+  require all_follow(steps, grid, given)
+  claim agree_with(steps, filling)
+  decreases steps.size
+
+  if steps.last() is some(step) {
+    spec done = steps[..steps.size - 1]
+    prove every at, earlier in done { earlier.follows(grid, given, done[..at]) } by {
+      prove done[..at] == steps[..at]
+    }
+
+    steps_are_right(done, grid, given, filling)
+    runs_are_filled(grid, given, filling)
+    prove step.follows(grid, given, done)
+    prove every clue in given {
+      if clue.run.cells.has(step.cell) and step.across.is_of(clue, done) {
+        step.across.leaves.has(filling[step.cell])
+      }
+    } by {
+      leaves_the_right_digit(step.across, clue, done, filling, step.cell)
+    }
+
+    prove every clue in given {
+      if clue.run.cells.has(step.cell) and step.down.is_of(clue, done) {
+        step.down.leaves.has(filling[step.cell])
+      }
+    } by {
+      leaves_the_right_digit(step.down, clue, done, filling, step.cell)
+    }
+
+    prove filling[step.cell] == step.digit
+  }
+}
+
+proof fn one_more_step(done: [Step], step: Step, grid: Grid, given: [Clue]) {
+  claim if all_follow(done, grid, given) and step.follows(grid, given, done) {
+    all_follow(done + [step], grid, given)
+  }
+
+  claim every cell: Size {
+    is_filled(cell, done + [step]) == (is_filled(cell, done) or cell == step.cell)
+  }
+
+  prove every at in 0..=done.size { (done + [step])[..at] == done[..at] }
+}
+
+spec fn Outlook.is_after(self, before: Outlook, clue: Clue, step: Step) -> Bool {
+  if clue.run.cells.has(step.cell) {
+    @total == clue.total
+      and @length == clue.run.cells.size
+      and @written == before.written.union(Digits.only(step.digit))
+  } else {
+    self == before
+  }
+}
+
+proof fn outlooks_keep_up(
+  before: [Outlook],
+  after: [Outlook],
+  given: [Clue],
+  done: [Step],
+  step: Step,
+) {
+  require are_of(before, given, done), after.size == given.size
+  require every index, clue in given { after[index].is_after(before[index], clue, step) }
+  claim are_of(after, given, done + [step])
+}
+
+spec fn Step.is_offered(self, crossings: [Crossing], outlooks: [Outlook]) -> Bool {
+  @cell < crossings.size
+    and outlooks.get(crossings[@cell].across) == @across
+    and outlooks.get(crossings[@cell].down) == @down
+    and @across.leaves.intersection(@down.leaves).single() == @digit
+}
+
+proof fn offer_follows(
+  step: Step,
+  grid: Grid,
+  given: [Clue],
+  done: [Step],
+  crossings: [Crossing],
+  outlooks: [Outlook],
+) {
+  require step.is_offered(crossings, outlooks), are_of(outlooks, given, done)
+  require grid.is_white(step.cell), not is_filled(step.cell, done)
+  require crossings[step.cell].finds(given, step.cell, :across),
+    crossings[step.cell].finds(given, step.cell, :down)
+  claim step.follows(grid, given, done)
+
+  prove step.across.is_of(given[crossings[step.cell].across], done)
+  prove step.down.is_of(given[crossings[step.cell].down], done)
+}
+
+// Whether the set has just the digit that a step wrote in the cell, or 0 if none did.
+spec fn shows_digit(set: Digits, cell: Size, done: [Step]) -> Bool {
+  if is_filled(cell, done) {
+    any step in done { step.cell == cell and set == Digits.only(step.digit) }
+  } else {
+    set == Digits.only(0)
+  }
+}
+
+spec fn are_of(outlooks: [Outlook], given: [Clue], done: [Step]) -> Bool {
+  outlooks.size == given.size and every index, clue in given { outlooks[index].is_of(clue, done) }
+}
