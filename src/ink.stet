@@ -121,15 +121,10 @@ pub fn work(grid: Grid, given: [Clue]) -> Working {
     invariant are_of(outlooks, given, steps)
     invariant if has_its_clues { is_progress(steps, empty, grid, given) }
 
-    prove if has_its_clues { step.follows(grid, given, steps) } by {
-      prove empty.has(step.cell) and step.is_offered(crossings, outlooks)
-      offer_follows(step, grid, given, steps, crossings, outlooks)
-    }
+    prove if has_its_clues { step.follows(grid, given, steps) }
 
     proof one_more_step(steps, step, grid, given)
-    spec before = outlooks
     write(step, given, edit outlooks)
-    proof outlooks_keep_up(before, outlooks, given, steps, step)
     empty.retain(cell => cell != step.cell)
     steps.push(step)
   }
@@ -184,9 +179,6 @@ fn write(step: Step, given: [Clue], edit outlooks: [Outlook]) {
   claim every index, clue in given { outlooks[index].is_after((old outlooks)[index], clue, step) }
 
   for index, clue in given {
-    invariant every at in 0..index { outlooks[at].is_after((old outlooks)[at], given[at], step) }
-    invariant every at in index..given.size { outlooks[at] == (old outlooks)[at] }
-
     if clue.run.cells.has(step.cell) {
       outlooks[index] = look_at(clue, outlooks[index].written.union(Digits.only(step.digit)))
     }

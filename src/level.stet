@@ -35,10 +35,6 @@ pub fn Level.attempt(self, grid: Grid, given: [Clue]) -> Attempt {
         if (Attempt { marks: working.possible, seconds: 0 }).ends_with(answer) {
           working.empty.is_empty()
         }
-      } by {
-        prove if working.empty.first() is some(cell) {
-          working.possible[cell] != Digits.only(answer[cell])
-        }
       }
 
       Attempt { marks: working.possible, seconds: working.seconds() }

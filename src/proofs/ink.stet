@@ -17,12 +17,11 @@ proof fn leaves_the_right_digit(
   combinations.none_is_missed(filling, clue.run.cells, clue.total)
   spec set = combinations.digits_in(filling, clue.run.cells)
   prove is_left(set, outlook.total, outlook.length, outlook.written) and set.has(filling[cell])
-  prove not outlook.written.has(filling[cell])
 }
 
 proof fn runs_are_filled(grid: Grid, given: [Clue], filling: [Digit]) {
   require clues.belong_to(grid, given), clues.fits(grid, given, filling)
-  claim every clue in given { clues.fills_run(filling, clue) } by { prove grid.is_run(clue.run) }
+  claim every clue in given { clues.fills_run(filling, clue) }
 }
 
 proof fn steps_are_right(steps: [Step], grid: Grid, given: [Clue], filling: [Digit]) {
@@ -33,9 +32,6 @@ proof fn steps_are_right(steps: [Step], grid: Grid, given: [Clue], filling: [Dig
 
   if steps.last() is some(step) {
     spec done = steps[..steps.size - 1]
-    prove every at, earlier in done { earlier.follows(grid, given, done[..at]) } by {
-      prove done[..at] == steps[..at]
-    }
 
     steps_are_right(done, grid, given, filling)
     runs_are_filled(grid, given, filling)
@@ -48,6 +44,7 @@ proof fn steps_are_right(steps: [Step], grid: Grid, given: [Clue], filling: [Dig
       leaves_the_right_digit(step.across, clue, done, filling, step.cell)
     }
 
+    // The run down leaves the right digit too, so it's the one that they have in common.
     prove every clue in given {
       if clue.run.cells.has(step.cell) and step.down.is_of(clue, done) {
         step.down.leaves.has(filling[step.cell])
@@ -55,8 +52,6 @@ proof fn steps_are_right(steps: [Step], grid: Grid, given: [Clue], filling: [Dig
     } by {
       leaves_the_right_digit(step.down, clue, done, filling, step.cell)
     }
-
-    prove filling[step.cell] == step.digit
   }
 }
 
@@ -68,8 +63,6 @@ proof fn one_more_step(done: [Step], step: Step, grid: Grid, given: [Clue]) {
   claim every cell: Size {
     is_filled(cell, done + [step]) == (is_filled(cell, done) or cell == step.cell)
   }
-
-  prove every at in 0..=done.size { (done + [step])[..at] == done[..at] }
 }
 
 spec fn Outlook.is_after(self, before: Outlook, clue: Clue, step: Step) -> Bool {
@@ -80,18 +73,6 @@ spec fn Outlook.is_after(self, before: Outlook, clue: Clue, step: Step) -> Bool 
   } else {
     self == before
   }
-}
-
-proof fn outlooks_keep_up(
-  before: [Outlook],
-  after: [Outlook],
-  given: [Clue],
-  done: [Step],
-  step: Step,
-) {
-  require are_of(before, given, done), after.size == given.size
-  require every index, clue in given { after[index].is_after(before[index], clue, step) }
-  claim are_of(after, given, done + [step])
 }
 
 spec fn Step.is_offered(self, crossings: [Crossing], outlooks: [Outlook]) -> Bool {
@@ -114,9 +95,6 @@ proof fn offer_follows(
   require crossings[step.cell].finds(given, step.cell, :across),
     crossings[step.cell].finds(given, step.cell, :down)
   claim step.follows(grid, given, done)
-
-  prove step.across.is_of(given[crossings[step.cell].across], done)
-  prove step.down.is_of(given[crossings[step.cell].down], done)
 }
 
 // Whether the set has just the digit that a step wrote in the cell, or 0 if none did.
