@@ -9,25 +9,44 @@ Build it with `stet release`, which writes out/main.
     out/main                                               # prints a new puzzle as text
     out/main --seed 20270106 --svg puzzle.svg --key key.svg
     out/main --ride short
+    out/main --level gentle --steps                        # needs no pencil, and shows how
 
 | Option | What it does |
 |-|-|
+| `--level NAME` | `standard` (the default) may need pencil marks, and `gentle` can be done in ink |
 | `--ride NAME` | `short` is 7 by 7 cells and about 10 minutes, `regular` (the default) 9 by 9 and 20, `long` 11 by 11 and 30 |
-| `--seed N` | Sets the puzzle's number. With the same ride it always gives the same puzzle, also after an update, so tomorrow's paper can print today's key. It's random if left out, and is printed under the title |
+| `--seed N` | Sets the puzzle's number. With the same level and ride it always gives the same puzzle, also after an update, so tomorrow's paper can print today's key. It's random if left out, and is printed under the title |
 | `--svg FILE` | Saves the puzzle as a picture, with the totals in split corner cells |
 | `--key FILE` | Saves the answer as a picture, circles a good place to start, and says why |
+| `--steps` | Prints a worked solution under the grid, as far as steps in ink go. It changes neither the puzzle nor the pictures |
 
 The minutes are estimates. The key is the answer key, and the pattern's symmetry is a half turn.
 
+A key that's made later needs the same level, ride and number, which are all in the caption. A caption that doesn't say `gentle` is a standard puzzle's. One number gives unrelated puzzles at the two levels.
+
 Nothing is remembered between runs, so a puzzle or a pattern may come round again. A daily paper should use the date as the seed, as in `--seed 20270106`, so that no number is used twice.
 
-A FILE may be a pipe. With `/dev/stdout`, the picture is printed in place of the text. If `--svg` and `--key` lead to one place, by any spelling or link, the exit code is 2 and nothing is saved or printed.
+A FILE may be a pipe. With `/dev/stdout`, the picture is printed in place of the text, so `--steps` is refused with a picture on standard output, by any name: the exit code is 2, and nothing is saved or printed. If `--svg` and `--key` lead to one place, by any spelling or link, that's refused in the same way.
 
 The two pictures are saved together or not at all. If either file can't be saved, the message names it, both files have the bytes that they had, nothing new is left behind, and nothing is printed or sent to a pipe.
 
 That isn't promised if a pipe itself fails, if the program is killed, or if the power or the disk fails midway. Each file is then whole, old or new, so the two may not match, and a hidden draft may be left beside them. Running the command again with the same `--seed` gives a matching pair. Two runs that save to the same files at the same moment don't take turns.
 
-In the text, `17\ 5` is a corner with a total of 17 down and 5 across. The exit code is 1 if a file can't be saved, and 2 for a wrong option. Most puzzles take under a second to make, and the slowest of 1,200 long ones took 10 seconds.
+In the text, `17\ 5` is a corner with a total of 17 down and 5 across. The exit code is 1 if a file can't be saved, and 2 for a wrong option. Most puzzles take under a second to make, and the slowest of 1,200 long standard ones took 10 seconds. The slowest of 1,000 long gentle ones took about a second.
+
+## Steps in ink
+
+A run's *combinations left* are the sets of different digits that make its total in its length, and include every digit already written in it. The run *leaves* the digits of those sets, less those already written in it. A *step* fills an empty cell whose two runs leave exactly one digit in common.
+
+Of the steps on offer, the next is the one with the fewest combinations left in its two runs together. Ties go to the smallest sum of the two runs' full lengths, then the top row, then the leftmost column. So the first step is the cell that the key circles.
+
+`--steps` prints a line for each. Rows and columns count from 1, and skip the top row and left column, which only hold totals.
+
+    1. Row 2, column 5: 4 across leaves 1 3; 3 down leaves 1 2; write 1.
+
+The last line is `Solved in ink.` A standard puzzle nearly always runs out of steps, and ends with a line like `No more steps in ink. Cells left: 28.` The exit code is still 0.
+
+A gentle puzzle is finished by steps alone, and at least three cells are on offer as the first. Its time is counted from its steps: each takes 9 seconds, plus 3 for each combination left in its two runs just before it. The sum is within 15% of the ride.
 
 ## What's proved
 
@@ -49,7 +68,13 @@ For the place to start (src/start.stet), it's proved that:
 - Every way of filling in just those two runs puts that digit there.
 - The combinations that are listed for a total are all the sets of digits that make it, and no others.
 
-A simulated reader (src/pencil.stet) looks at one run at a time. It's proved that a look strikes out only digits which that run rules out, given the pencil marks so far, and that the reader never loses a digit of a filling that fits.
+For the steps in ink at either level (src/ink.stet), it's proved that:
+
+- Each fills a white cell that's still empty, and has the totals of that cell's two runs.
+- The digits that it lists are just those that each run leaves after the steps before it, and its digit is the only one in both lists.
+- Its digit is the answer's.
+
+For standard puzzles, a simulated reader with a pencil (src/pencil.stet) looks at one run at a time. It's proved that a look strikes out only digits which that run rules out, given the pencil marks so far, and that the reader never loses a digit of a filling that fits.
 
 ## What's checked each time a puzzle is made
 
@@ -57,20 +82,22 @@ The maker tests its patterns and drafts, and throws away those that fail. It's p
 
 - It's the size for its ride, and no run is longer than src/ride.stet allows.
 - At least 64% and under 77% of the pattern is white, and so is at least half of each row and column.
-- The simulated reader, given only the pattern and the totals, ends with the answer's digit in every cell.
-- The seconds that this reader counts are within 15% of the ride. The counting itself is only tested.
+- If it's standard, the reader with a pencil, given only the pattern and the totals, ends with the answer's digit in every cell.
+- If it's gentle, steps in ink write the answer's digit in every white cell, and at least three different cells are on offer as the first step.
+- The seconds that its level's reader counts are within 15% of the ride. The counting itself is only tested.
 
 ## What's only tested
 
-The proofs stop at the board, the answer and the place to start. They're about the puzzles that get made, and don't rule out a panic.
+The proofs stop at the board, the answer, the place to start and the steps. They're about the puzzles that get made, and don't rule out a panic.
 
-- That the text and the pictures show that board, and that only the key shows the digits. test/read_back.py reads all three back, for six puzzles of each ride, and solves them with code of its own.
+- That the text and the pictures show that board, and that only the key shows the digits. test/read_back.py reads all three back, for six puzzles of each level and ride, and solves them with code of its own.
 - That the key circles the place to start, tints its runs and words the reasons rightly, and that no place is easier.
-- That the simulated reader does nothing but those looks, so that no guess is needed, and that it counts its seconds rightly. It's compared with counts made by hand, and on all three rides with a plain version (src/plain_reader.tests).
+- That the steps come in the right order, begin at the circled cell and only stop when none is on offer, that their seconds are counted rightly, and that the printed lines say what the steps hold. They're compared with a plain version (src/plain_pen.tests), with test/read_back.py's own, and with the owner's examples (test/steps.sh).
+- That the reader with a pencil does nothing but those looks, so that no guess is needed, and that it counts its seconds rightly. It's compared with counts made by hand, and on all three rides with a plain version (src/plain_reader.tests).
 - The sizes, longest runs and minutes in src/ride.stet, the options, the exit codes and the saving of files. test/outputs.py sends the pictures to files, links and pipes.
-- That the pictures are saved together or not at all, and that one place for both is refused. test/together.py tries pairs of real places, and src/main.tests fails each change to a simulated disk in turn.
-- That a number keeps its puzzle. test/run.sh notices if any of 76 puzzles changes.
-- That the maker's changes of digits and blocks are near the ambiguity.
+- That the pictures are saved together or not at all, and that one place for both is refused, as is `--steps` with a picture on standard output. test/together.py tries pairs of real places, and src/main.tests fails each change to a simulated disk in turn.
+- That a number keeps its puzzle. test/run.sh notices if any of 76 standard puzzles changes, and test/gentle_numbers.sh if any of 300 gentle ones does.
+- That the maker's changes of digits and blocks are near the ambiguity. In a gentle draft, they're near any of the cells that steps in ink leave empty.
 - That the maker finishes. It starts again until it has a puzzle, with no limit.
 
 The estimated times haven't been compared with real people.
