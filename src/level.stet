@@ -12,6 +12,8 @@ const least_gentle_starts = 3
 
 // How far this level's reader gets, and how long that takes.
 pub fn Level.attempt(self, grid: Grid, given: [Clue]) -> Attempt {
+  claim if self == :standard { result == pencil.work(grid, given) }
+  claim if self == :gentle { result.seconds == ink.work(grid, given).seconds() }
   claim every filling: Filling {
     if clues.belong_to(grid, given) and clues.fits(grid, given, filling) {
       digits.allows(result.marks, filling)
