@@ -1,7 +1,7 @@
 # Notes
 
 ## Open questions about the spec
-None.
+- Should `--yesterday` ever print today's own answer, as with `--seed 7 --yesterday 7`? The ticket allows any number, but that would give away every digit, against rule 5. For now it's refused like a wrong option.
 
 ## Rules that must always hold
 1. A printed puzzle has exactly one filling, and it's the one in the key.
@@ -15,6 +15,8 @@ None.
 9. The same level, ride and number always give the puzzle that they give today, also after an update. The paper makes a key from the number that it has already printed, and captions name no version.
 10. I can finish every gentle puzzle by steps in ink alone, and at least three cells are on offer as its first step.
 11. Each printed step follows from the totals and the steps before it, and writes the key's digit. The first is the cell that the key circles.
+12. The answer that `--yesterday` prints for a number is the one in that number's key, at the same level and ride.
+13. Asking for yesterday's answer never changes which puzzle a number gives.
 
 ## Other rules
 - The rides are 10, 20 and 30 minutes, as estimates.
@@ -25,6 +27,7 @@ None.
 - Of the places to start, the key marks the one whose totals have the fewest combinations, and then the shortest runs. Ties go to the top row, and then the leftmost column.
 - The text is printed even when pictures are saved, but not if saving one fails, or if one goes to standard output.
 - With `--steps`, a picture on standard output is refused, whatever else is wrong with the two places.
+- A `--yesterday` whose answer is today's is refused, even under another number, and wherever the pictures go. Without `--seed`, today's number is drawn again instead.
 - A picture replaces any file of that name. Two hard links to one file count as one place, and so does `/dev/null` given twice.
 - If a failure only shows after one file was replaced, as when the other's last rename is refused, the first is put back as a copy. It has its old bytes and permissions, but a new time, and is parted from any hard links. If even that fails, a message says so.
 - A file is saved before a picture is sent to a pipe or standard output, so before a named pipe's reader is waited for. If both pictures go to pipes, the puzzle is first.
