@@ -1,6 +1,7 @@
 // The command: reads the options, makes a puzzle and prints it.
 import cli
 import io
+import ./answer
 import ./board
 import ./ink
 import ./level { Level }
@@ -21,10 +22,16 @@ data Options {
   svg: cli.File?,            // save the puzzle as an SVG picture
   key: cli.File?,            // save the answer as an SVG picture, with a good place to start
   steps: Bool,               // print a worked solution, in steps that need no pencil marks
+  yesterday: Int?,           // add the answer to this number, at the same level and ride
 }
 
 Options is cli.Cli {
-  level as "--level", ride as "--ride", seed as "--seed N", svg as "--svg FILE", key as "--key FILE"
+  level as "--level",
+  ride as "--ride",
+  seed as "--seed N",
+  svg as "--svg FILE",
+  key as "--key FILE",
+  yesterday as "--yesterday N"
 }
 
 // Whether a picture would take the place of the text.
@@ -39,6 +46,8 @@ fn is_printed(path: Path?) -> Bool {
 
 fn run(options: Options) {
   edition = maker.make(options.level, options.ride, options.seed else Random.below(random_seeds))
+  yesterday =
+    options.yesterday.map(seed => answer.of(maker.make(options.level, options.ride, seed)))
   squares = board.of(edition.puzzle)
   var outputs = List<Output>()
   if options.svg is some(file) {
@@ -59,6 +68,8 @@ fn run(options: Options) {
     grid = edition.puzzle.grid
     text.add("\n{ink.work(grid, edition.puzzle.clues).text(grid)}")
   }
+
+  if yesterday is some(earlier) { text.add("\n{earlier.text()}") }
 
   io.write_stdout(text)
 }

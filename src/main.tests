@@ -137,6 +137,39 @@ test "--steps is refused if a picture goes to standard output" with scenarios {
   })
 }
 
+test "--yesterday adds that number's answer last, at this level and ride" with scenarios {
+  (level, steps) = (each(Level.all), each("", " --steps"))
+  with_tool(() => {
+    options = "--level {level.name} --ride short --seed 2{steps}"
+    run = run_command("{options} --yesterday 7")
+    yesterday = answer.of(maker.make(level, :short, 7))
+    expect run.exit_code == 0 and run.stdout == "{run_command(options).stdout}\n{yesterday.text()}"
+  })
+}
+
+test "--yesterday needs no seed" with scenarios {
+  with_tool(() => {
+    page = run_command("--ride short --yesterday -7").stdout
+    number = page.lines()[1].cut(',').0.trim_prefix("No. ")
+    expect run_command("--ride short --yesterday -7 --seed {number}").stdout == page
+  })
+}
+
+test "a wrong --yesterday is refused by name" with scenarios {
+  number = each("friday", "1.5", "9223372036854775808", "")
+  with_tool(() => {
+    write_old_pictures()
+    expect_harmless_failure("--svg p.svg --key k.svg --yesterday {number}", 2, "--yesterday")
+  })
+}
+
+test "a key that can't be saved keeps yesterday's answer back too" with scenarios {
+  with_tool(() => {
+    write_old_pictures()
+    expect_harmless_failure("--yesterday 7 --svg p.svg --key missing/k.svg", 1, "missing/k.svg")
+  })
+}
+
 test "the key never takes the puzzle's place" with scenarios {
   with_tool(() => expect_harmless_failure("--svg p.svg --key ./p.svg", 2, "name one file"))
 }
