@@ -1,18 +1,14 @@
 // The command: reads the options, makes a puzzle and prints it.
 import cli
 import io
-import ./answer
 import ./board
 import ./ink
 import ./level { Level }
-import ./maker
+import ./paper { Paper }
 import ./picture
 import ./places
 import ./ride { Ride }
 import ./saving { Output }
-
-// A seed that we choose is short enough to copy from the page.
-const random_seeds = 1_000_000
 
 // Makes a cross sums puzzle that has exactly one filling, and prints it.
 data Options {
@@ -45,9 +41,8 @@ fn is_printed(path: Path?) -> Bool {
 }
 
 fn run(options: Options) {
-  edition = maker.make(options.level, options.ride, options.seed else Random.below(random_seeds))
-  yesterday =
-    options.yesterday.map(seed => answer.of(maker.make(options.level, options.ride, seed)))
+  Paper { today: edition, yesterday } =
+    paper.make(options.level, options.ride, options.seed, options.yesterday)
   squares = board.of(edition.puzzle)
   var outputs = List<Output>()
   if options.svg is some(file) {
@@ -84,6 +79,8 @@ fn main() -> u8 {
 
   run(options) catch e {
     return match e {
+      paper.SameAnswer(_) =>
+        cli.report(cli.invalid("cross-sums", "--yesterday would give away today's answer"))
       saving.OnePlace(_) => cli.report(cli.invalid("cross-sums", "--svg and --key name one file"))
       saving.NotSaved(failure) => io.report(1, "cross-sums: {failure.cause}")
       io.Error(reason) => io.report(1, "cross-sums: {reason}")

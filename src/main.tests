@@ -1,6 +1,8 @@
 // These tests run the real main on a simulated machine.
 import file_details
 import server/scenarios { check_concurrent, main_host, read_file, run_command, write_file }
+import ./answer
+import ./maker
 
 fn with_tool(scene: fn()) { scenarios.run(main, autostart: false, scene) }
 
@@ -160,6 +162,15 @@ test "a wrong --yesterday is refused by name" with scenarios {
   with_tool(() => {
     write_old_pictures()
     expect_harmless_failure("--svg p.svg --key k.svg --yesterday {number}", 2, "--yesterday")
+  })
+}
+
+test "today's own answer is refused, however its number is written" with scenarios {
+  (level, number) = (each(Level.all), each("2", "+02"))
+  pictures = each("", " --svg p.svg --key k.svg", " --svg /dev/stdout")
+  with_tool(() => {
+    write_old_pictures()
+    expect_harmless_failure("--level {level.name} --yesterday {number}{pictures}", 2, "--yesterday")
   })
 }
 
