@@ -46,7 +46,7 @@ fn run(options: Options) {
   squares = board.of(edition.puzzle)
   var outputs = List<Output>()
   if options.svg is some(file) {
-    svg = picture.puzzle(squares, edition.caption(), edition.level)
+    svg = picture.puzzle(squares, edition.caption(), edition.level, yesterday)
     outputs.push(Output { path: file.path(), svg })
   }
 

@@ -149,6 +149,18 @@ test "--yesterday adds that number's answer last, at this level and ride" with s
   })
 }
 
+test "--yesterday adds to the puzzle's picture, and leaves the key as it is" with scenarios {
+  with_tool(() => {
+    write_old_pictures()
+    expect run_command("--ride short --seed 2 --yesterday 7 --svg p.svg --key k.svg").exit_code == 0
+    today = maker.make(:standard, :short, 2)
+    yesterday = answer.of(maker.make(:standard, :short, 7))
+    expect read_file("p.svg")
+      == picture.puzzle(board.of(today.puzzle), today.caption(), :standard, yesterday)
+    expect read_file("k.svg") == picture.key(today)
+  })
+}
+
 test "--yesterday needs no seed" with scenarios {
   with_tool(() => {
     page = run_command("--ride short --yesterday -7").stdout

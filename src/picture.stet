@@ -1,13 +1,16 @@
 // Draws the puzzle and its key as SVG. Both read well in black and white, for newsprint.
 import markup
+import ./answer { Answer }
 import ./board { Board, Totals }
 import ./grid { Grid }
 import ./level { Level }
 import ./maker { Edition }
 
 const cell_size = 48
+const small_cell_size = cell_size / 2
 const margin = 20
 const heading_height = 58
+const answer_heading_height = 42
 const line_height = 18
 
 const ink: Str = "#111"
@@ -15,7 +18,7 @@ const block_gray: Str = "#555"
 const corner_gray: Str = "#ddd"
 const tint: Str = "#ffeeaa"
 
-pub fn puzzle(squares: Board, caption: Str, level: Level) -> Text {
+pub fn puzzle(squares: Board, caption: Str, level: Level, yesterday: Answer? = none) -> Text {
   var rules: List<Text> = [
     "Put a digit from 1 to 9 in each white cell.",
     "Each run adds up to the total to its left or above it.",
@@ -23,7 +26,7 @@ pub fn puzzle(squares: Board, caption: Str, level: Level) -> Text {
   ]
 
   if level == :gentle { rules.push("You need no pencil marks.") }
-  page("Cross Sums", caption, squares, [], rules)
+  page("Cross Sums", caption, squares, [], rules, yesterday)
 }
 
 // Shows the answer. The place to start is circled, and its two runs are tinted.
@@ -58,12 +61,19 @@ fn ring(corner: (Int, Int)) -> Html {
 }
 
 // `writing` is drawn in the white cells, under the grid's lines.
-fn page(title: Str, caption: Str, squares: Board, writing: [Html], footnotes: [Text]) -> Text {
+fn page(
+  title: Str,
+  caption: Str,
+  squares: Board,
+  writing: [Html],
+  footnotes: [Text],
+  yesterday: Answer? = none,
+) -> Text {
   side = squares.size * cell_size
   width = side + 2 * margin
   grid_top = margin + heading_height
   notes_top = grid_top + side + 6
-  height = notes_top + footnotes.size * line_height + margin
+  var bottom = notes_top + footnotes.size * line_height
 
   var shapes = copy writing
   for row, line in squares {
@@ -74,7 +84,7 @@ fn page(title: Str, caption: Str, squares: Board, writing: [Html], footnotes: [T
     }
   }
 
-  shapes.push(grid_lines(squares.size))
+  shapes.push(grid_lines(squares.size, cell_size, 3))
 
   var notes = List<Html>()
   for index, note in footnotes {
@@ -83,6 +93,12 @@ fn page(title: Str, caption: Str, squares: Board, writing: [Html], footnotes: [T
     )
   }
 
+  if yesterday is some(earlier) {
+    notes.push(small_answer(earlier, bottom))
+    bottom += answer_heading_height + earlier.rows.size * small_cell_size
+  }
+
+  height = bottom + margin
   svg: Html = """
     <svg xmlns='http://www.w3.org/2000/svg' width='{width}' height='{height}' viewBox='0 0 {width} {height}' font-family='Helvetica, Arial, sans-serif' fill='{ink}'>
     <title>{title}, {caption}</title>
@@ -95,6 +111,33 @@ fn page(title: Str, caption: Str, squares: Board, writing: [Html], footnotes: [T
 
     """
   svg.text()
+}
+
+// Draws the heading, and under it a small grid of just digits and blocks.
+fn small_answer(earlier: Answer, top: Int) -> Html {
+  size = small_cell_size
+  grid_top = top + answer_heading_height
+  var shapes = List<Html>()
+  for row, line in earlier.rows {
+    for column, digit in line {
+      (x, y) = (column * size, row * size)
+      shapes.push(
+        if digit == 0 {
+          "<rect class='small-block' x='{x}' y='{y}' width='{size}' height='{size}' fill='{block_gray}'/>\n"
+        } else {
+          "<text class='small-digit' x='{x + 12}' y='{y + 18}' font-size='16'>{digit}</text>\n"
+        }
+      )
+    }
+  }
+
+  shapes.push(grid_lines(earlier.rows.size, size, 2))
+  """
+    <text x='{margin}' y='{grid_top - 10}' font-size='13' font-weight='bold'>{earlier.heading()}</text>
+    <g transform='translate({margin} {grid_top})' text-anchor='middle'>
+    {shapes}</g>
+
+    """
 }
 
 // A block is dark, but a half that holds a total is light. The across total is in the upper right
@@ -126,16 +169,14 @@ fn total_label(x: Int, y: Int, total: Int) -> Html {
   "<text class='total' x='{x}' y='{y}' font-size='16' font-weight='bold'>{total}</text>\n"
 }
 
-fn grid_lines(cells: Size) -> Html {
-  side = cells * cell_size
+fn grid_lines(cells: Size, size: Size, border_width: Size) -> Html {
+  side = cells * size
   var lines = ""
-  for line in 1..cells {
-    lines.add("M{line * cell_size} 0V{side}M0 {line * cell_size}H{side}")
-  }
+  for line in 1..cells { lines.add("M{line * size} 0V{side}M0 {line * size}H{side}") }
 
   """
     <path d='{lines}' stroke='{ink}'/>
-    <rect width='{side}' height='{side}' fill='none' stroke='{ink}' stroke-width='3'/>
+    <rect width='{side}' height='{side}' fill='none' stroke='{ink}' stroke-width='{border_width}'/>
 
     """
 }

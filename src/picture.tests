@@ -33,3 +33,17 @@ test "the key has the same totals, every digit, and a ring on the place to start
   expect lines_of_class(svg, "start").size == 1 and svg.contains("cx='120' cy='120'")
   expect svg.contains("They share only the 1")
 }
+
+test "yesterday's answer has half-size cells, and no totals of its own" {
+  squares = board.of(puzzle_of(["12", "35"]))
+  svg = puzzle(squares, "No. 2", :standard, Answer { seed: 1, rows: [[9, 0], [7, 4]] })
+  expect lines_of_class(svg, "small-digit") == [
+    "<text class='small-digit' x='12' y='18' font-size='16'>9</text>",
+    "<text class='small-digit' x='12' y='42' font-size='16'>7</text>",
+    "<text class='small-digit' x='36' y='42' font-size='16'>4</text>",
+  ]
+  expect lines_of_class(svg, "small-block")
+    == ["<rect class='small-block' x='24' y='0' width='24' height='24' fill='#555'/>"]
+  expect lines_of_class(svg, "total")
+    == lines_of_class(puzzle(squares, "No. 2", :standard), "total")
+}

@@ -71,3 +71,8 @@ Yesterday's answer, No. 999999
 # # # 1 5 8 3
 # # # 2 3 6 1
 END
+
+# A picture that's printed has the answer too, and no text after it.
+"$PROGRAM" --seed 20270101 --yesterday 20261231 --svg /dev/stdout > out
+"$PROGRAM" --seed 20270101 --yesterday 20261231 --svg p.svg > /dev/null
+cmp p.svg out
