@@ -11,6 +11,7 @@ import sys
 import xml.etree.ElementTree as xml
 from functools import cache
 from itertools import combinations, permutations, product
+from pathlib import Path
 
 CELL = 48
 TINT = "#ffeeaa"
@@ -27,12 +28,12 @@ LEVEL_WORDS = {"gentle": "gentle, ", "standard": ""}
 LEVEL_RULES = {"gentle": ["You need no pencil marks."], "standard": []}
 
 
-def shapes(svg, kind, x="x", y="y", attribute="class"):
+def shapes(svg, kind, x="x", y="y", attribute="class", size=CELL):
     """Yields the cell of each shape of a kind, the half that it's in, and its text."""
     for shape in svg.iter():
         if shape.get(attribute) == kind:
-            row, down = divmod(int(shape.get(y)), CELL)
-            column, right = divmod(int(shape.get(x)), CELL)
+            row, down = divmod(int(shape.get(y)), size)
+            column, right = divmod(int(shape.get(x)), size)
             yield (row, column), ACROSS if right > down else DOWN, shape.text
 
 
@@ -224,11 +225,17 @@ def check_steps(level, ride, printed, key, white, totals, answer):
         assert abs(seconds - 60 * MINUTES[ride]) <= 9 * MINUTES[ride], "it doesn't last one ride"
 
 
-def check(level, ride, seed):
+def make(level, ride, seed, *options):
+    """Returns the text, the puzzle's picture and the key."""
     command = [os.environ["PROGRAM"], "--level", level, "--ride", ride, "--seed", str(seed)]
-    command += ["--steps", "--svg", "p.svg", "--key", "k.svg"]
-    printed, _, steps = subprocess.check_output(command, text=True).rpartition("\n\n")
-    puzzle, key, side = xml.parse("p.svg"), xml.parse("k.svg"), SIDES[ride]
+    command += ["--steps", "--svg", "p.svg", "--key", "k.svg", *options]
+    text = subprocess.check_output(command, text=True)
+    return text, Path("p.svg").read_bytes(), Path("k.svg").read_bytes()
+
+
+def check(level, ride, seed, outputs):
+    printed, _, steps = outputs[0].rpartition("\n\n")
+    puzzle, key, side = xml.fromstring(outputs[1]), xml.fromstring(outputs[2]), SIDES[ride]
 
     lines = printed.splitlines()
     caption = f"No. {seed}, {LEVEL_WORDS[level]}{ride} ride, about {MINUTES[ride]} minutes"
@@ -251,7 +258,58 @@ def check(level, ride, seed):
     check_steps(level, ride, steps, key, white, totals, answer)
 
 
+def check_small_grid(grid, rows):
+    size, side = CELL // 2, len(rows)
+    blocks = [(cell, "#") for cell, _, _ in shapes(grid, "small-block", size=size)]
+    digits = [(cell, text) for cell, _, text in shapes(grid, "small-digit", size=size)]
+    cells = [((row, column), rows[row][column]) for row in range(side) for column in range(side)]
+    assert sorted(blocks + digits) == cells, "the small grid isn't that number's key"
+    *_, lines, border = grid
+    assert len(grid) == side**2 + 2, "the small grid has more than its cells, lines and border"
+    assert lines.get("d").count("M") == 2 * (side - 1), "the small grid lacks lines"
+    assert border.get("width") == border.get("height") == str(side * size), "the border is wrong"
+
+
+def check_longer_picture(picture, plain, heading, rows):
+    title, background, *kept, label, grid = picture
+    width, height = plain.get("width"), picture.get("height")
+    taller = {"height": height, "viewBox": f"0 0 {width} {height}"}
+    assert picture.attrib == plain.attrib | taller, "more than the picture's height has changed"
+    assert background.attrib == plain[1].attrib | {"height": height}, "the background is wrong"
+    before = [xml.tostring(shape) for shape in [plain[0], *plain[2:]]]
+    assert [xml.tostring(shape) for shape in [title, *kept]] == before, "the puzzle has changed"
+
+    assert label.text == heading, "the picture's heading for yesterday is wrong"
+    baseline = int(label.get("y"))
+    assert int(kept[-1].get("y")) < baseline - int(label.get("font-size")), "the heading is too high"
+    left, top = map(int, re.findall(r"\d+", grid.get("transform")))
+    extent = len(rows) * CELL // 2
+    assert baseline < top, "the small grid isn't under its heading"
+    assert left + extent < int(width) and top + extent < int(height), "the small grid is cut off"
+    check_small_grid(grid, rows)
+
+
+def check_yesterday(level, ride, seed, plain, earlier_seed, earlier_key):
+    """Compares a run that has --yesterday with the plain run, and with the earlier number's key."""
+    text, picture, key = make(level, ride, seed, "--yesterday", str(earlier_seed))
+    digits = {cell: digit for cell, _, digit in shapes(xml.fromstring(earlier_key), "digit")}
+    lines = range(1, SIDES[ride] + 1)
+    rows = [[digits.get((row, column), "#") for column in lines] for row in lines]
+    heading = f"Yesterday's answer, No. {earlier_seed}"
+    added = "".join(f"{line}\n" for line in ["", heading, *map(" ".join, rows)])
+    assert text == plain[0] + added, "the text isn't today's and then that number's key"
+    assert key == plain[2], "--yesterday changes the key"
+    check_longer_picture(xml.fromstring(picture), xml.fromstring(plain[1]), heading, rows)
+
+
 for level, ride in product(LEVEL_WORDS, SIDES):
+    keys = []
     for seed in range(int(sys.argv[1]) if sys.argv[1:] else 6):
         print(level, ride, seed, flush=True)
-        check(level, ride, seed)
+        outputs = make(level, ride, seed)
+        check(level, ride, seed, outputs)
+        keys.append(outputs[2])
+
+        # Every third puzzle is made again, with the answer from two numbers before.
+        if seed % 3 == 2:
+            check_yesterday(level, ride, seed, outputs, seed - 2, keys[seed - 2])

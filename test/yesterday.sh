@@ -76,3 +76,10 @@ END
 "$PROGRAM" --seed 20270101 --yesterday 20261231 --svg /dev/stdout > out
 "$PROGRAM" --seed 20270101 --yesterday 20261231 --svg p.svg > /dev/null
 cmp p.svg out
+
+# The largest puzzles, with the longest numbers.
+for level in gentle standard; do
+  "$PROGRAM" --level $level --ride long --seed 9223372036854775807 --steps --svg p.svg --key k.svg \
+    --yesterday -9223372036854775808 > out
+  [ "$(tail -n 12 out | head -n 1)" = "Yesterday's answer, No. -9223372036854775808" ]
+done
