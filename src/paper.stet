@@ -14,6 +14,25 @@ pub data SameAnswer {}
 
 // With no seed, this draws one.
 pub fn make(level: Level, ride: Ride, seed: Int?, yesterday_seed: Int?) -> Paper {
+  // Today's puzzle is the one that its number gives by itself.
+  claim if succeeds {
+    result.today == maker.make(level, ride, seed else result.today.seed)
+  }
+
+  // There's an answer just when one is asked for, and it's the one in that number's key.
+  claim if succeeds { result.yesterday?.seed == yesterday_seed }
+  claim if succeeds and result.yesterday is some(earlier) {
+    earlier.shows(maker.make(level, ride, earlier.seed).puzzle)
+  }
+
+  // It's never today's answer, and nothing else is refused.
+  claim if succeeds and result.yesterday is some(earlier) { not earlier.shows(result.today.puzzle) }
+  claim if fails {
+    seed is some(number)
+      and yesterday_seed is some(earlier)
+      and answer.of(maker.make(level, ride, earlier)).shows(maker.make(level, ride, number).puzzle)
+  }
+
   yesterday = yesterday_seed.map(number => answer.of(maker.make(level, ride, number)))
   loop {
     today = maker.make(level, ride, seed else Random.below(random_seeds))
