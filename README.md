@@ -19,12 +19,17 @@ Build it with `stet release`, which writes out/main.
 | `--svg FILE` | Saves the puzzle as a picture, with the totals in split corner cells |
 | `--key FILE` | Saves the answer as a picture, circles a good place to start, and says why |
 | `--steps` | Prints a worked solution under the grid, as far as steps in ink go. It changes neither the puzzle nor the pictures |
+| `--yesterday N` | Adds the answer to number N, at this run's level and ride, at the end of the text and as a small grid under the puzzle's instructions. It changes neither today's puzzle nor its key |
 
 The minutes are estimates. The key is the answer key, and the pattern's symmetry is a half turn.
 
 A key that's made later needs the same level, ride and number, which are all in the caption. A caption that doesn't say `gentle` is a standard puzzle's. One number gives unrelated puzzles at the two levels.
 
-Nothing is remembered between runs, so a puzzle or a pattern may come round again. A daily paper should use the date as the seed, as in `--seed 20270106`, so that no number is used twice.
+Nothing is remembered between runs, so a puzzle or a pattern may come round again. A daily paper should use the date as the seed, as in `--seed 20270106`, so that no number is used twice. This is Monday's paper, with Friday's answer:
+
+    out/main --seed 20270111 --yesterday 20270108 --svg puzzle.svg --key key.svg
+
+In the answer's text, `#` is a block, and the top row and left column, which only hold totals, are left out. A `--yesterday` that would show today's own answer is refused: the exit code is 2, and nothing is saved or printed. Without `--seed`, another number is drawn instead.
 
 A FILE may be a pipe. With `/dev/stdout`, the picture is printed in place of the text, so `--steps` is refused with a picture on standard output, by any name: the exit code is 2, and nothing is saved or printed. If `--svg` and `--key` lead to one place, by any spelling or link, that's refused in the same way.
 
@@ -32,7 +37,7 @@ The two pictures are saved together or not at all. If either file can't be saved
 
 That isn't promised if a pipe itself fails, if the program is killed, or if the power or the disk fails midway. Each file is then whole, old or new, so the two may not match, and a hidden draft may be left beside them. Running the command again with the same `--seed` gives a matching pair. Two runs that save to the same files at the same moment don't take turns.
 
-In the text, `17\ 5` is a corner with a total of 17 down and 5 across. The exit code is 1 if a file can't be saved, and 2 for a wrong option. Most puzzles take under a second to make, and the slowest of 1,200 long standard ones took 10 seconds. The slowest of 1,000 long gentle ones took about a second.
+In the text, `17\ 5` is a corner with a total of 17 down and 5 across. The exit code is 1 if a file can't be saved, and 2 for a wrong option. Most puzzles take under a second to make, and the slowest of 1,200 long standard ones took 10 seconds. The slowest of 1,000 long gentle ones took about a second. With `--yesterday`, a run makes two puzzles.
 
 ## Steps in ink
 
@@ -74,6 +79,12 @@ For the steps in ink at either level (src/ink.stet), it's proved that:
 - The digits that it lists are just those that each run leaves after the steps before it, and its digit is the only one in both lists.
 - Its digit is the answer's.
 
+For yesterday's answer (src/paper.stet and src/answer.stet), it's proved that:
+
+- It has the number that was asked for. Its rows have just the digits and blocks of that number's puzzle, at the same level and ride.
+- Today's puzzle is the one that its number gives by itself.
+- It's never today's answer. That's checked on every run, and no other pair of numbers is refused.
+
 For standard puzzles, a simulated reader with a pencil (src/pencil.stet) looks at one run at a time. It's proved that a look strikes out only digits which that run rules out, given the pencil marks so far, and that the reader never loses a digit of a filling that fits.
 
 ## What's checked each time a puzzle is made
@@ -88,9 +99,10 @@ The maker tests its patterns and drafts, and throws away those that fail. It's p
 
 ## What's only tested
 
-The proofs stop at the board, the answer, the place to start and the steps. They're about the puzzles that get made, and don't rule out a panic.
+The proofs stop at the board, the answer, the place to start, the steps and the rows of yesterday's answer. They're about the puzzles that get made, and don't rule out a panic.
 
-- That the text and the pictures show that board, and that only the key shows the digits. test/read_back.py reads all three back, for six puzzles of each level and ride, and solves them with code of its own.
+- That the text and the pictures show that board, and that only the key shows its digits. test/read_back.py reads all three back, for six puzzles of each level and ride, and solves them with code of its own.
+- That the text and the puzzle's picture show yesterday's rows, and that the rest of them and the key stay as they are. test/read_back.py compares them with that number's key and with a run without `--yesterday`, and test/yesterday.sh has the owner's examples.
 - That the key circles the place to start, tints its runs and words the reasons rightly, and that no place is easier.
 - That the steps come in the right order, begin at the circled cell and only stop when none is on offer, that their seconds are counted rightly, and that the printed lines say what the steps hold. They're compared with a plain version (src/plain_pen.tests), with test/read_back.py's own, and with the owner's examples (test/steps.sh).
 - That the reader with a pencil does nothing but those looks, so that no guess is needed, and that it counts its seconds rightly. It's compared with counts made by hand, and on all three rides with a plain version (src/plain_reader.tests).
