@@ -55,6 +55,10 @@ A gentle puzzle is finished by steps alone, and at least three cells are on offe
 
 ## What's proved
 
+The proofs are about what the program works out. Reading the options, writing the text, drawing the pictures and saving them are only tested. No proof says that the program finishes, or that it can't crash.
+
+A *run* is a line of white cells, across or down, and a *filling* is a digit in every white cell.
+
 Every puzzle goes through a complete check before it's printed (`Puzzle.of` in src/puzzle.stet). It's proved that a puzzle which passes has all of these:
 
 - No filling but its answer fits the totals. The search for a second one can't miss any.
@@ -67,11 +71,11 @@ The board is the squares and totals that the text and both pictures are drawn fr
 - It has just the puzzle's white cells, each run's total in the corner before that run, and no other number.
 - Read by itself, it's solved by the answer and by nothing else.
 
-For the place to start (src/start.stet), it's proved that:
+For the place to start, which the key circles (src/start.stet), it's proved that:
 
-- It's a white cell, the two totals that are named are those of its runs, and its digit is the answer's.
+- It's a white cell, its two totals are those of its runs, and its digit is the answer's.
 - Every way of filling in just those two runs puts that digit there.
-- The combinations that are listed for a total are all the sets of digits that make it, and no others.
+- The program's table of combinations has every set of digits that makes a total, and no others. The digits that the key lists from that table are only tested.
 
 For the steps in ink at either level (src/ink.stet), it's proved that:
 
@@ -81,27 +85,25 @@ For the steps in ink at either level (src/ink.stet), it's proved that:
 
 For yesterday's answer (src/paper.stet and src/answer.stet), it's proved that:
 
-- It has the number that was asked for. Its rows have just the digits and blocks of that number's puzzle, at the same level and ride.
-- Today's puzzle is the one that its number gives by itself.
-- It's never today's answer. That's checked on every run, and no other pair of numbers is refused.
+- It has the number that was asked for, and just the digits and blocks of that number's answer, at today's level and ride.
+- Asking for it never changes which puzzle today's number gives.
+- It's never the same as today's answer, because the two are compared each time. Two numbers are only refused if their answers are the same.
 
-For standard puzzles, a simulated reader with a pencil (src/pencil.stet) looks at one run at a time. It's proved that a look strikes out only digits which that run rules out, given the pencil marks so far, and that the reader never loses a digit of a filling that fits.
+For standard puzzles, a simulated reader with a pencil (src/pencil.stet) looks at one run at a time. It's proved that each look strikes out only digits which that run rules out, given the pencil marks so far, and that the reader never strikes out a digit of the answer.
 
 ## What's checked each time a puzzle is made
 
-The maker tests its patterns and drafts, and throws away those that fail. It's proved that none gets past those checks, even through a later repair, so every puzzle that it returns (`make` in src/maker.stet) has all of these:
+The maker (`make` in src/maker.stet) checks each puzzle as it goes, and throws away any that fails. It's proved that none gets past those checks, even if its digits or blocks are changed later. So every finished puzzle has all of these:
 
 - It's the size for its ride, and no run is longer than src/ride.stet allows.
 - At least 64% and under 77% of the pattern is white, and so is at least half of each row and column.
 - If it's standard, the reader with a pencil, given only the pattern and the totals, ends with the answer's digit in every cell.
 - If it's gentle, steps in ink write the answer's digit in every white cell, and at least three different cells are on offer as the first step.
-- The seconds that its level's reader counts are within 15% of the ride. The counting itself is only tested.
+- Its estimated time is within 15% of the ride. That's the time of its steps in ink if it's gentle, and of the reader with a pencil if it's standard. Counting the seconds is only tested.
 
 ## What's only tested
 
-The proofs stop at the board, the answer, the place to start, the steps and the rows of yesterday's answer. They're about the puzzles that get made, and don't rule out a panic.
-
-- That the text and the pictures show that board, and that only the key shows its digits. test/read_back.py reads all three back, for six puzzles of each level and ride, and solves them with code of its own.
+- That the text and the pictures show the board under the right caption, and that the key shows the answer and the puzzle doesn't. test/read_back.py reads all three back, for six puzzles of each level and ride, and solves them with code of its own.
 - That the text and the puzzle's picture show yesterday's rows, and that the rest of them and the key stay as they are. test/read_back.py compares them with that number's key and with a run without `--yesterday`, and test/yesterday.sh has the owner's examples.
 - That the key circles the place to start, tints its runs and words the reasons rightly, and that no place is easier.
 - That the steps come in the right order, begin at the circled cell and only stop when none is on offer, that their seconds are counted rightly, and that the printed lines say what the steps hold. They're compared with a plain version (src/plain_pen.tests), with test/read_back.py's own, and with the owner's examples (test/steps.sh).
@@ -109,7 +111,7 @@ The proofs stop at the board, the answer, the place to start, the steps and the 
 - The sizes, longest runs and minutes in src/ride.stet, the options, the exit codes and the saving of files. test/outputs.py sends the pictures to files, links and pipes.
 - That the pictures are saved together or not at all, and that one place for both is refused, as is `--steps` with a picture on standard output. test/together.py tries pairs of real places, and src/main.tests fails each change to a simulated disk in turn.
 - That a number keeps its puzzle. test/run.sh notices if any of 76 standard puzzles changes, and test/gentle_numbers.sh if any of 300 gentle ones does.
-- That the maker's changes of digits and blocks are near the ambiguity. In a gentle draft, they're near any of the cells that steps in ink leave empty.
+- That the maker's changes of digits and blocks are near the ambiguity. In a gentle puzzle, they're near any of the cells that steps in ink leave empty.
 - That the maker finishes. It starts again until it has a puzzle, with no limit.
 
 The estimated times haven't been compared with real people.
