@@ -1,6 +1,8 @@
 // These tests run the real main on a simulated machine.
 import file_details
-import server/scenarios { check_concurrent, main_host, read_file, run_command, write_file }
+import server/scenarios {
+  CommandResult, check_concurrent, main_host, read_file, run_command, start_command, write_file,
+}
 import ./answer
 import ./maker
 
@@ -342,5 +344,38 @@ test "a run that fails doesn't disturb one that saves at the same time" with sce
   with_tool(() => {
     write_old_pictures()
     if saves_first { check_concurrent(saving, failing) } else { check_concurrent(failing, saving) }
+  })
+}
+
+// Runs the command with a pipe that nobody reads as its standard output.
+fn run_unread(options: Str) -> CommandResult {
+  process = start_command("--ride short --seed 2 {options}")
+  process.close_output()
+  exit_code = process.wait_for_exit(1m) else panic("the command didn't end")
+  CommandResult { exit_code, stderr: process.stderr() }
+}
+
+test "if the text can't be printed, the pictures stay, and both are named" with scenarios {
+  with_tool(() => {
+    write_old_pictures()
+    run = run_unread("--key k.svg --svg p.svg")
+    expect run.exit_code == 1 and all_files() == new_pictures()
+    expect run.stderr.lines() == [
+      `cross-sums: "standard output": it's closed`,
+      `cross-sums: "p.svg" was saved`,
+      `cross-sums: "k.svg" was saved`,
+    ]
+  })
+}
+
+test "a picture that nobody reads leaves the other's file as it was" with scenarios {
+  name = each("/dev/stdout", "/dev/fd/1")
+  options = each("--svg {name} --key k.svg", "--svg p.svg --key {name}")
+  with_tool(() => {
+    write_old_pictures()
+    before = all_files()
+    expect run_unread(options)
+      == CommandResult { exit_code: 1, stderr: "cross-sums: \"{name}\": it's closed\n" }
+    expect all_files() == before
   })
 }

@@ -54,6 +54,17 @@ for name in /dev/stderr to-stderr; do
   echo 'cross-sums: "/dev/fd/3": access is denied' | cmp - err
 done
 
+# The pictures stay if the text can't be printed, so the message has to say that they're new.
+expect_exit 0 "$PROGRAM" --ride short --seed 1 --svg p.svg --key k.svg
+expect_exit 1 sh -c '"$PROGRAM" --ride short --seed 2 --svg p.svg --key k.svg > /dev/full'
+expect_text p.svg 'No. 2,'
+expect_text k.svg 'No. 2,'
+diff - err << 'END'
+cross-sums: "standard output": the disk is full
+cross-sums: "p.svg" was saved
+cross-sums: "k.svg" was saved
+END
+
 # Tomorrow's paper prints today's key from its number, perhaps after an update, so a number has to
 # keep its puzzle (NOTES.md). If a check below fails, mend the program, and never what's expected.
 expect_checksum() {
