@@ -379,3 +379,43 @@ test "a picture that nobody reads leaves the other's file as it was" with scenar
     expect all_files() == before
   })
 }
+
+// Expects a run that failed to name each file that it changed, and to call no other saved.
+fn expect_true_report(run: CommandResult, before: Map<Text, List<u8>>) {
+  after = all_files()
+  for name, picture in new_pictures() {
+    if run.stderr.contains("cross-sums: \"{name}\" was saved\n") {
+      expect run.exit_code != 0 and after.get(name) == picture
+    } else if run.exit_code != 0 and not run.stderr.contains("undo the save of \"{name}\"") {
+      expect after.get(name) == before.get(name)
+    }
+  }
+}
+
+test "whatever fails, even the undoing, every file that's left changed is named" with scenarios {
+  set_time_limit(120s)
+  options = each("--svg p.svg --key k.svg", "--svg /dev/stdout --key k.svg")
+  (has_old_pictures, step, steps_to_next) = (each(true, false), each(0..=last_step), each(0..=4))
+  with_tool(() => {
+    if has_old_pictures { write_old_pictures() }
+    before = all_files()
+    main_host().edit_disk(disk => { disk.failing_changes = [step, steps_to_next] })
+    expect_true_report(run_unread(options), before)
+  })
+}
+
+// This is more than the number of calls that a run makes to the disk.
+const last_call = 120
+
+test "whichever call fails, even one that only looks, every changed file is named" with scenarios {
+  call = each(0..=last_call)
+  with_tool(() => {
+    write_old_pictures()
+    before = all_files()
+    main_host().edit_disk(disk => { disk.failing_calls = [call] })
+    expect_true_report(run_command("--ride short --seed 2 --svg p.svg --key k.svg"), before)
+    if call == last_call {
+      expect main_host().edit_disk(disk => disk.failing_calls.size) == 1
+    }
+  })
+}
