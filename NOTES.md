@@ -17,6 +17,7 @@
 11. Each printed step follows from the totals and the steps before it, and writes the key's digit. The first is the cell that the key circles.
 12. The answer that `--yesterday` prints for a number is the one in that number's key, at the same level and ride.
 13. Asking for yesterday's answer never changes which puzzle a number gives.
+14. If a run reports a failure and has left my pictures changed, its message says so.
 
 ## Other rules
 - The rides are 10, 20 and 30 minutes, as estimates.
@@ -31,3 +32,5 @@
 - A picture replaces any file of that name. Two hard links to one file count as one place, and so does `/dev/null` given twice.
 - If a failure only shows after one file was replaced, as when the other's last rename is refused, the first is put back as a copy. It has its old bytes and permissions, but a new time, and is parted from any hard links. If even that fails, a message says so.
 - A file is saved before a picture is sent to a pipe or standard output, so before a named pipe's reader is waited for. If both pictures go to pipes, the puzzle is first.
+- A picture that was sent is reported as "saved" too, even to a terminal or `/dev/null`.
+- If a picture goes to standard output and nobody reads it, that's a failed save: the exit code is 1, and the other picture's file is put back.

@@ -37,7 +37,13 @@ The two pictures are saved together or not at all. If either file can't be saved
 
 That isn't promised if a pipe itself fails, if the program is killed, or if the power or the disk fails midway. Each file is then whole, old or new, so the two may not match, and a hidden draft may be left beside them. Running the command again with the same `--seed` gives a matching pair. Two runs that save to the same files at the same moment don't take turns.
 
-In the text, `17\ 5` is a corner with a total of 17 down and 5 across. The exit code is 1 if a file can't be saved, and 2 for a wrong option. Most puzzles take under a second to make, and the slowest of 1,200 long standard ones took 10 seconds. The slowest of 1,000 long gentle ones took about a second. With `--yesterday`, a run makes two puzzles.
+The exit code is 2 for a wrong option, and 1 if a picture can't be saved or the text can't be printed. The text comes last, so if standard output is full, closed or a pipe that nobody reads, the new pictures stay. After the reason for any failure, there's a line for each picture that stays saved or was sent, the puzzle first:
+
+    cross-sums: "standard output": the disk is full
+    cross-sums: "p.svg" was saved
+    cross-sums: "k.svg" was saved
+
+In the text, `17\ 5` is a corner with a total of 17 down and 5 across. Most puzzles take under a second to make, and the slowest of 1,200 long standard ones took 10 seconds. The slowest of 1,000 long gentle ones took about a second. With `--yesterday`, a run makes two puzzles.
 
 ## Steps in ink
 
@@ -110,6 +116,7 @@ The maker (`make` in src/maker.stet) checks each puzzle as it goes, and throws a
 - That the reader with a pencil does nothing but those looks, so that no guess is needed, and that it counts its seconds rightly. It's compared with counts made by hand, and on all three rides with a plain version (src/plain_reader.tests).
 - The sizes, longest runs and minutes in src/ride.stet, the options, the exit codes and the saving of files. test/outputs.py sends the pictures to files, links and pipes.
 - That the pictures are saved together or not at all, and that one place for both is refused, as is `--steps` with a picture on standard output. test/together.py tries pairs of real places, and src/main.tests fails each change to a simulated disk in turn.
+- That a run which fails names each picture that it leaves changed. test/reports.py tries pairs of real places with a standard output that fails, and src/main.tests fails each call to a simulated disk, and the undoing too.
 - That a number keeps its puzzle. test/run.sh notices if any of 76 standard puzzles changes, and test/gentle_numbers.sh if any of 300 gentle ones does.
 - That the maker's changes of digits and blocks are near the ambiguity. In a gentle puzzle, they're near any of the cells that steps in ink leave empty.
 - That the maker finishes. It starts again until it has a puzzle, with no limit.

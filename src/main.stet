@@ -40,21 +40,22 @@ fn is_printed(path: Path?) -> Bool {
   path is some(named) and (places.is_standard_output(named) catch _ { false })
 }
 
-fn run(options: Options) {
+// `saved` gets the names of the pictures that stay saved or sent, even if the run fails.
+fn run(options: Options, edit saved: List<Text>) {
   Paper { today: edition, yesterday } =
     paper.make(options.level, options.ride, options.seed, options.yesterday)
   squares = board.of(edition.puzzle)
   var outputs = List<Output>()
   if options.svg is some(file) {
     svg = picture.puzzle(squares, edition.caption(), edition.level, yesterday)
-    outputs.push(Output { path: file.path(), svg })
+    outputs.push(Output { name: file.text(), path: file.path(), svg })
   }
 
   if options.key is some(file) {
-    outputs.push(Output { path: file.path(), svg: picture.key(edition) })
+    outputs.push(Output { name: file.text(), path: file.path(), svg: picture.key(edition) })
   }
 
-  saving.save_together(outputs)
+  saving.save_together(outputs, edit saved)
 
   // Text after a picture would spoil it.
   if outputs.any(output => places.is_standard_output(output.path)) { return }
@@ -77,14 +78,18 @@ fn main() -> u8 {
     )
   }
 
-  run(options) catch e {
-    return match e {
+  var saved = List<Text>()
+  run(options, edit saved) catch e {
+    exit_code = match e {
       paper.SameAnswer(_) =>
         cli.report(cli.invalid("cross-sums", "--yesterday would give away today's answer"))
       saving.OnePlace(_) => cli.report(cli.invalid("cross-sums", "--svg and --key name one file"))
       saving.NotSaved(failure) => io.report(1, "cross-sums: {failure.cause}")
       io.Error(reason) => io.report(1, "cross-sums: {reason}")
     }
+
+    for name in saved { Log.line("cross-sums: {quoted_line(name)} was saved") }
+    return exit_code
   }
 
   0

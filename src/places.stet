@@ -31,8 +31,10 @@ fn resolved_kind(path: Path) -> system.FileKind? {
   io.stat_no_follow(target)?.kind
 }
 
+pub fn spells_standard_output(path: Path) -> Bool { path.display() is "/dev/stdout" | "/dev/fd/1" }
+
 pub fn is_standard_output(path: Path) -> Bool {
-  path.display() is "/dev/stdout" | "/dev/fd/1" or io.is_same_file(path, "/dev/stdout")
+  spells_standard_output(path) or io.is_same_file(path, "/dev/stdout")
 }
 
 // Whether two paths lead to one place, which needn't exist yet.

@@ -4,7 +4,11 @@ import file_details
 import io
 import ./places { Kind }
 
-pub data Output { path: Path, svg: Text }
+pub data Output {
+  name: Text,  // the path as the user spelled it
+  path: Path,
+  svg: Text,
+}
 
 // Both outputs lead to one place.
 pub data OnePlace {}
@@ -13,6 +17,7 @@ pub data NotSaved { cause: io.Error }
 
 // An output, and what was at its place before anything was written.
 type Target {
+  name: Text,
   path: Path,
   svg: Text,
   kind: Kind,
@@ -22,7 +27,10 @@ type Target {
 
 // If this fails, the files are as they were. No pair of renames is atomic, so where a failure only
 // shows after one file has changed, that file is put back.
-pub fn save_together(outputs: [Output]) {
+//
+// However it ends, `saved` has the names of the outputs that are left saved or sent, in their
+// order. A file whose own undoing failed is logged instead, since it may be old or new.
+pub fn save_together(outputs: [Output], edit saved: List<Text>) {
   require outputs.size <= 2
 
   refuse_one_place(outputs)
@@ -40,6 +48,7 @@ pub fn save_together(outputs: [Output]) {
       second.write_after(() => {
         begun = 1
         first.write()
+        saved = [first.name]
 
         // A disk that ignores case only shows that two names are one when the file exists.
         refuse_one_place(outputs)
@@ -49,14 +58,23 @@ pub fn save_together(outputs: [Output]) {
       only.write_after(() => { begun = 1 })
     }
   } catch failure {
-    undo(targets[..begun]) catch e { Log.line("cross-sums: couldn't undo the save of {e}") }
+    undo(targets[..begun], edit saved) catch e {
+      Log.line("cross-sums: couldn't undo the save of {e}")
+    }
+
     fail failure
   }
+
+  saved = outputs.map(output => output.name)
 }
 
 // If the second file has to stay new, so does the first, and the two still match.
-fn undo(targets: [Target]) {
-  for target in reverse targets { target.put_back() }
+fn undo(targets: [Target], edit saved: List<Text>) {
+  for target in reverse targets {
+    if not target.can_be_put_back() { continue }
+    saved.retain(name => name != target.name)
+    target.put_back()
+  }
 }
 
 fn refuse_one_place(outputs: [Output]) {
@@ -64,11 +82,14 @@ fn refuse_one_place(outputs: [Output]) {
 }
 
 fn Target.of(output: Output) -> Target {
-  Output { path, svg } = output
-  Target { path, svg, kind: places.kind_of(path), old_stat: io.stat(path), old_file: none }
+  Output { name, path, svg } = output
+  Target { name, path, svg, kind: places.kind_of(path), old_stat: io.stat(path), old_file: none }
 }
 
 fn Target.is_existing_file(self) -> Bool { @kind is :file and @old_stat is not none }
+
+// A descriptor's file is only written in place if it's empty.
+fn Target.is_empty_descriptor(self) -> Bool { @kind is :descriptor and @old_stat?.size == 0 }
 
 fn Target.open_old_file(edit self) {
   if not @is_existing_file() { return }
@@ -90,6 +111,9 @@ fn Target.write(self) {
   {
     if @kind is :file {
       io.save_with(@path, add => add(@svg))
+    } else if places.spells_standard_output(@path) {
+      // With no reader, save_or_print would end the program before anything was put back.
+      io.write_stdout(@svg)
     } else {
       io.save_or_print(@path, add => add(@svg))
     }
@@ -114,14 +138,16 @@ fn Target.write_after(self, step: fn() fails NotSaved | OnePlace | io.Error) {
   }
 }
 
+fn Target.can_be_put_back(self) -> Bool { @kind is :file or @is_empty_descriptor() }
+
 // Undoes a write that may have failed at any point.
 fn Target.put_back(self) {
-  match @kind {
-    :file => if @was_replaced() { @put_back_file() }
+  require @can_be_put_back()
 
-    // A descriptor is only written to if its file is empty.
-    :descriptor => if @old_stat?.size == 0 { io.open_to_write(@path, create: false).resize(0) }
-    :other | :link_to_descriptor | :stream => {}
+  if @kind is :descriptor {
+    io.open_to_write(@path, create: false).resize(0)
+  } else if @was_replaced() {
+    @put_back_file()
   }
 }
 
