@@ -65,6 +65,16 @@ cross-sums: "p.svg" was saved
 cross-sums: "k.svg" was saved
 END
 
+# A script may keep a picture in a temporary file that has no name.
+"$PROGRAM" --ride short --seed 2 --svg p.svg > text
+exec 3> t
+rm t
+expect_exit 0 "$PROGRAM" --ride short --seed 2 --svg /dev/fd/3
+cmp p.svg /dev/fd/3
+cmp text out
+cmp /dev/null err
+exec 3>&-
+
 # Tomorrow's paper prints today's key from its number, perhaps after an update, so a number has to
 # keep its puzzle (NOTES.md). If a check below fails, mend the program, and never what's expected.
 expect_checksum() {
