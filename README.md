@@ -31,7 +31,7 @@ Nothing is remembered between runs, so a puzzle or a pattern may come round agai
 
 In the answer's text, `#` is a block, and the top row and left column, which only hold totals, are left out. A `--yesterday` that would show today's own answer is refused: the exit code is 2, and nothing is saved or printed. Without `--seed`, another number is drawn instead.
 
-A FILE may be a pipe. With `/dev/stdout`, the picture is printed in place of the text, so `--steps` is refused with a picture on standard output, by any name: the exit code is 2, and nothing is saved or printed. If `--svg` and `--key` lead to one place, by any spelling or link, that's refused in the same way.
+A FILE may be a pipe. Given as `/dev/fd/N`, it may be an open pipe or an open file that's still empty, whether or not that file has a name. With `/dev/stdout`, the picture is printed in place of the text, so `--steps` is refused with a picture on standard output, by any name: the exit code is 2, and nothing is saved or printed. If `--svg` and `--key` lead to one place, by any spelling or link, that's refused in the same way.
 
 The two pictures are saved together or not at all. If either file can't be saved, the message names it, both files have the bytes that they had, nothing new is left behind, and nothing is printed or sent to a pipe.
 
@@ -114,7 +114,7 @@ The maker (`make` in src/maker.stet) checks each puzzle as it goes, and throws a
 - That the key circles the place to start, tints its runs and words the reasons rightly, and that no place is easier.
 - That the steps come in the right order, begin at the circled cell and only stop when none is on offer, that their seconds are counted rightly, and that the printed lines say what the steps hold. They're compared with a plain version (src/plain_pen.tests), with test/read_back.py's own, and with the owner's examples (test/steps.sh).
 - That the reader with a pencil does nothing but those looks, so that no guess is needed, and that it counts its seconds rightly. It's compared with counts made by hand, and on all three rides with a plain version (src/plain_reader.tests).
-- The sizes, longest runs and minutes in src/ride.stet, the options, the exit codes and the saving of files. test/outputs.py sends the pictures to files, links and pipes.
+- The sizes, longest runs and minutes in src/ride.stet, the options, the exit codes and the saving of files. test/outputs.py sends the pictures to files, links and pipes, and test/nameless.py to open files that have no name.
 - That the pictures are saved together or not at all, and that one place for both is refused, as is `--steps` with a picture on standard output. test/together.py tries pairs of real places, and src/main.tests fails each change to a simulated disk in turn.
 - That a run which fails names each picture that it leaves changed. test/reports.py tries pairs of real places with a standard output that fails, and src/main.tests fails each call to a simulated disk, and the undoing too.
 - That a number keeps its puzzle. test/run.sh notices if any of 76 standard puzzles changes, and test/gentle_numbers.sh if any of 300 gentle ones does.

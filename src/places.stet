@@ -37,6 +37,9 @@ pub fn is_standard_output(path: Path) -> Bool {
   spells_standard_output(path) or io.is_same_file(path, "/dev/stdout")
 }
 
+// Whether the path leads to an open file that no folder lists, such as one that's been removed.
+pub fn is_nameless(path: Path) -> Bool { file_details.metadata(path, follow: true)?.links == 0 }
+
 // Whether two paths lead to one place, which needn't exist yet.
 pub fn are_same(first: Path, second: Path) -> Bool {
   // A path that can't be resolved is a stream, which exists, or else saving to it fails.

@@ -114,6 +114,11 @@ fn Target.write(self) {
     } else if places.spells_standard_output(@path) {
       // With no reader, save_or_print would end the program before anything was put back.
       io.write_stdout(@svg)
+    } else if @is_empty_descriptor() and places.is_nameless(@path) {
+      // save_or_print would sync it, which is refused for a file that can't outlast a power cut.
+      file = file_changes.create(@path, durable: false)
+      file.add(@svg)
+      file.close()
     } else {
       io.save_or_print(@path, add => add(@svg))
     }
