@@ -1,7 +1,7 @@
 # Notes
 
 ## Open questions about the spec
-- Should `--yesterday` ever print today's own answer, as with `--seed 7 --yesterday 7`? The ticket allows any number, but that would give away every digit, against rule 5. For now it's refused like a wrong option.
+None.
 
 ## Rules that must always hold
 1. A printed puzzle has exactly one filling, and it's the one in the key.
@@ -11,7 +11,7 @@
 5. The puzzle shows each run's total in the corner before that run, and gives away no digit.
 6. The place that the key marks can be filled in at once, from its two totals alone.
 7. A puzzle lasts about one ride, and I never have to guess. A gentle puzzle's time is counted from its steps in ink, and a standard one's by the reader with a pencil.
-8. A run that's refused, or can't save a picture's file, leaves my files as they were.
+8. A run that's refused, or can't save a picture's file, leaves my files as they were, within the limits that README.md gives.
 9. The same level, ride and number always give the puzzle that they give today, also after an update. The paper makes a key from the number that it has already printed, and captions name no version.
 10. I can finish every gentle puzzle by steps in ink alone, and at least three cells are on offer as its first step.
 11. Each printed step follows from the totals and the steps before it, and writes the key's digit. The first is the cell that the key circles.
@@ -30,7 +30,7 @@
 - With `--steps`, a picture on standard output is refused, whatever else is wrong with the two places.
 - A `--yesterday` whose answer is today's is refused, even under another number, and wherever the pictures go. Without `--seed`, today's number is drawn again instead.
 - A picture replaces any file of that name. Two hard links to one file count as one place, and so does `/dev/null` given twice.
-- If a failure only shows after one file was replaced, as when the other's last rename is refused, the first is put back as a copy. It has its old bytes and permissions, but a new time, and is parted from any hard links. If even that fails, a message says so.
+- If a failure only shows after one file was replaced, as when the other's last rename is refused, the first is put back as a copy. It has its old bytes and permissions, but a new time, and is parted from any hard links.
 - A file is saved before a picture is sent to a pipe or standard output, so before a named pipe's reader is waited for. If both pictures go to pipes, the puzzle is first.
 - A picture that was sent is reported as "saved" too, even to a terminal or `/dev/null`.
 - If a picture goes to standard output and nobody reads it, that's a failed save: the exit code is 1, and the other picture's file is put back.

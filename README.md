@@ -29,13 +29,17 @@ Nothing is remembered between runs, so a puzzle or a pattern may come round agai
 
     out/main --seed 20270111 --yesterday 20270108 --svg puzzle.svg --key key.svg
 
-In the answer's text, `#` is a block, and the top row and left column, which only hold totals, are left out. A `--yesterday` that would show today's own answer is refused: the exit code is 2, and nothing is saved or printed. Without `--seed`, another number is drawn instead.
+Yesterday's heading names only the number. The answer is only the one that readers want if that day's puzzle had today's level and ride. Otherwise, print that day's key.
 
-A FILE may be a pipe. Given as `/dev/fd/N`, it may be an open pipe or an open file that's still empty, whether or not that file has a name. With `/dev/stdout`, the picture is printed in place of the text, so `--steps` is refused with a picture on standard output, by any name: the exit code is 2, and nothing is saved or printed. If `--svg` and `--key` lead to one place, by any spelling or link, that's refused in the same way.
+In the answer's text, `#` is a block, and the top row and left column, which only hold totals, are left out. A puzzle gives away no digit, so a `--yesterday` that would show today's own answer is refused: the exit code is 2, and nothing is saved or printed. Without `--seed`, another number is drawn instead. Numbers needn't be dates, and any other is allowed, even a later one, or one whose blocks are the same as today's.
+
+A FILE may be a pipe. Given as `/dev/fd/N`, it may be an open pipe or an open file that's still empty, whether or not that file has a name. With `/dev/stdout`, the picture is printed in place of the text, so `--steps` is refused with a picture on standard output, by any name: the exit code is 2, and nothing is saved or printed. If `--svg` and `--key` lead to one place, by any spelling or link, that's refused in the same way. `/dev/tty` doesn't count as a name for standard output.
 
 The two pictures are saved together or not at all. If either file can't be saved, the message names it, both files have the bytes that they had, nothing new is left behind, and nothing is printed or sent to a pipe.
 
-That isn't promised if a pipe itself fails, if the program is killed, or if the power or the disk fails midway. Each file is then whole, old or new, so the two may not match, and a hidden draft may be left beside them. Running the command again with the same `--seed` gives a matching pair. Two runs that save to the same files at the same moment don't take turns.
+If one file was already replaced, it's put back. Putting a file back may itself fail, as when the disk is full or the old file can't be read. A message then says `couldn't undo the save of` that file, and the two pictures may not match.
+
+Nor is saving together promised if a pipe itself fails, if the program is killed, or if the power or the disk fails midway. Each file is then whole, old or new, so the two may not match, and a hidden draft may be left beside them. Running the command again with the same `--seed` gives a matching pair. Two runs that save to the same files at the same moment don't take turns.
 
 The exit code is 2 for a wrong option, and 1 if a picture can't be saved or the text can't be printed. The text comes last, so if standard output is full, closed or a pipe that nobody reads, the new pictures stay. After the reason for any failure, there's a line for each picture that stays saved or was sent, the puzzle first:
 

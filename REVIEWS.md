@@ -1,4 +1,5 @@
 # Reviews
+The owner has answered the questions below, and README.md has the answers.
 
 ## 2027-01-07, at e05e5fa
 No bug found.

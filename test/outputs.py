@@ -5,8 +5,10 @@ Wherever a picture goes, that place gets the picture and nothing else. Standard 
 text, unless a picture has gone there.
 """
 import os
+import pty
 import socket
 import subprocess
+from contextlib import suppress
 from itertools import product
 from pathlib import Path
 
@@ -65,3 +67,16 @@ for (option, picture), stdout in product(pictures.items(), (file, pipe, socket_p
 
 for option, picture in pictures.items():
     assert run([option, "stdout"], file) == picture, f"{option} names standard output's own file"
+
+# /dev/tty isn't a name for standard output, so a terminal gets the picture and then the text.
+child, terminal = pty.fork()
+if child == 0:
+    os.execv(COMMAND[0], COMMAND + ["--steps", "--svg", "/dev/tty"])
+
+shown = b""
+with suppress(OSError):  # This is how Linux says that the program has closed the terminal.
+    while chunk := os.read(terminal, 4096):
+        shown += chunk
+
+assert os.waitpid(child, 0)[1] == 0, f"/dev/tty is refused: {shown}"
+assert shown.replace(b"\r\n", b"\n") == pictures["--svg"] + run(["--steps"], pipe), shown

@@ -54,6 +54,51 @@ for name in /dev/stderr to-stderr; do
   echo 'cross-sums: "/dev/fd/3": access is denied' | cmp - err
 done
 
+# The owner's cases of what's saved, and what isn't.
+mkdir paper
+printf 'old puzzle' > paper/p.svg
+printf 'old key' > paper/k.svg
+
+expect_nothing_saved() {
+  exit_code=$1 words=$2
+  shift 2
+  expect_exit "$exit_code" "$PROGRAM" --ride short --svg paper/p.svg "$@"
+  expect_text err "$words"
+  cmp /dev/null out
+  [ "$(echo $(ls -A paper)): $(cat paper/*)" = 'k.svg p.svg: old keyold puzzle' ]
+}
+
+expect_nothing_saved 2 --yesterday --seed 7 --yesterday 007 --key paper/k.svg
+expect_nothing_saved 1 /dev/fd/987 --seed 2 --key /dev/fd/987
+expect_nothing_saved 1 /dev/full --seed 2 --key /dev/full
+
+expect_exit 0 "$PROGRAM" --ride short --seed 20270111 --svg paper/p.svg --key paper/k.svg
+cmp /dev/null err
+"$PROGRAM" --ride short --seed 20270111 --svg /dev/stdout | cmp - paper/p.svg
+"$PROGRAM" --ride short --seed 20270111 --key /dev/stdout | cmp - paper/k.svg
+diff - out << 'END'
+Cross Sums
+No. 20270111, short ride, about 10 minutes
+
++-----+-----+-----+-----+-----+-----+-----+-----+
+|#####|24\##|30\##| 6\##|13\##|21\##|#####|#####|
++-----+-----+-----+-----+-----+-----+-----+-----+
+|##\35|     |     |     |     |     |#####|#####|
++-----+-----+-----+-----+-----+-----+-----+-----+
+|##\30|     |     |     |     |     |15\##|28\##|
++-----+-----+-----+-----+-----+-----+-----+-----+
+|##\ 3|     |     |29\##|##\20|     |     |     |
++-----+-----+-----+-----+-----+-----+-----+-----+
+|##\20|     |     |     |##\ 6|     |     |     |
++-----+-----+-----+-----+-----+-----+-----+-----+
+|##\12|     |     |     | 9\##|13\ 3|     |     |
++-----+-----+-----+-----+-----+-----+-----+-----+
+|#####|#####|##\35|     |     |     |     |     |
++-----+-----+-----+-----+-----+-----+-----+-----+
+|#####|#####|##\24|     |     |     |     |     |
++-----+-----+-----+-----+-----+-----+-----+-----+
+END
+
 # The pictures stay if the text can't be printed, so the message has to say that they're new.
 expect_exit 0 "$PROGRAM" --ride short --seed 1 --svg p.svg --key k.svg
 expect_exit 1 sh -c '"$PROGRAM" --ride short --seed 2 --svg p.svg --key k.svg > /dev/full'

@@ -72,6 +72,30 @@ Yesterday's answer, No. 999999
 # # # 2 3 6 1
 END
 
+# A later number is allowed.
+expect_answer 20270107 --ride short --seed 20270106 << 'END'
+Yesterday's answer, No. 20270107
+# # # 3 4 2 1
+# # # 6 8 9 3
+5 1 3 2 9 # #
+3 2 4 # 5 2 1
+# # 2 8 6 9 7
+5 2 1 3 # # #
+8 6 5 9 # # #
+END
+
+# So is one whose blocks are the same as today's.
+expect_answer 20270106 --level gentle --ride short --seed 20270107 << 'END'
+Yesterday's answer, No. 20270106
+# # 3 9 # 6 1
+# # 4 6 9 8 7
+8 3 9 # 7 9 #
+7 1 # # # 7 9
+# 2 7 # 1 4 3
+8 5 9 7 4 # #
+3 4 # 1 2 # #
+END
+
 # A picture that's printed has the answer too, and no text after it.
 "$PROGRAM" --seed 20270101 --yesterday 20261231 --svg /dev/stdout > out
 "$PROGRAM" --seed 20270101 --yesterday 20261231 --svg p.svg > /dev/null
