@@ -408,6 +408,7 @@ test "whatever fails, even the undoing, every file that's left changed is named"
 const last_call = 120
 
 test "whichever call fails, even one that only looks, every changed file is named" with scenarios {
+  set_time_limit(120s)
   call = each(0..=last_call)
   with_tool(() => {
     write_old_pictures()
