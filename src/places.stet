@@ -3,25 +3,42 @@ import file_details
 import io
 import system
 
-// The kinds are in the order that they're written. The first two can't be tried out with a draft,
-// so they go before any file is replaced. What a stream is sent can't be taken back, so it's last.
-pub type Kind =
-  | other  // a terminal, /dev/null, or something that will be refused, such as a folder
-  | descriptor  // a file that's written in place, as with /dev/fd/3
-  | file  // a file that's replaced or created by renaming a draft
-  | link_to_descriptor  // refused, unless it leads to standard error
-  | stream  // a pipe or a standard stream
+// A place's kind settles how it's written, when, and whether that can be undone.
+//
+// Places are written in the order of their turns. Those before a file's turn can't be tried out
+// with a draft, so they go before any file is replaced. What a stream is sent can't be taken back,
+// so it's last.
+pub table Kind        | turn: Int | can_be_put_back: Bool {
+  other               | 0         | false  // a terminal or /dev/null, or a refused place
+  empty_descriptor    | 1         | true   // an open file, such as /dev/fd/3, written in place
+  nameless_descriptor | 1         | true   // the same, but no folder lists it
+  filled_descriptor   | 1         | false  // an open file that isn't empty, which is refused
+  file                | 2         | true   // replaced or created by renaming a draft
+  link_to_descriptor  | 3         | false  // refused, unless it leads to standard error
+  standard_output     | 4         | false  // by one of its own two names
+  stream              | 4         | false  // a pipe, or a standard stream by any other name
+}
 
 pub fn kind_of(path: Path) -> Kind {
-  // io.save_or_print knows these by name, even on a machine that has no such files.
-  if path.display() is "/dev/stdout" | "/dev/fd/1" | "/dev/stderr" | "/dev/fd/2" { return :stream }
+  if kind_by_name(path) is some(kind) { return kind }
 
   stat = io.stat(path) else return :file
   resolved = resolved_kind(path)
   if resolved == :file { return :file }
   if stat.kind is :pipe or is_standard_output(path) { return :stream }
   if resolved is none { return :link_to_descriptor }
-  if stat.kind is :file and resolved == :link { :descriptor } else { :other }
+  if stat.kind is not :file or resolved != :link { return :other }
+  if stat.size > 0 { return :filled_descriptor }
+  if is_nameless(path) { :nameless_descriptor } else { :empty_descriptor }
+}
+
+// io.save_or_print knows these by name, even on a machine that has no such files.
+fn kind_by_name(path: Path) -> Kind? {
+  match path.display() {
+    "/dev/stdout" | "/dev/fd/1" => :standard_output
+    "/dev/stderr" | "/dev/fd/2" => :stream
+    else => none
+  }
 }
 
 // Follows links as a save does. It stops at a descriptor, which is a :link, and returns none for a
@@ -31,14 +48,12 @@ fn resolved_kind(path: Path) -> system.FileKind? {
   io.stat_no_follow(target)?.kind
 }
 
-pub fn spells_standard_output(path: Path) -> Bool { path.display() is "/dev/stdout" | "/dev/fd/1" }
+fn is_nameless(path: Path) -> Bool { file_details.metadata(path, follow: true)?.links == 0 }
 
+// Whether the path leads to standard output, by any name.
 pub fn is_standard_output(path: Path) -> Bool {
-  spells_standard_output(path) or io.is_same_file(path, "/dev/stdout")
+  kind_by_name(path) == :standard_output or io.is_same_file(path, "/dev/stdout")
 }
-
-// Whether the path leads to an open file that no folder lists, such as one that's been removed.
-pub fn is_nameless(path: Path) -> Bool { file_details.metadata(path, follow: true)?.links == 0 }
 
 // Whether two paths lead to one place, which needn't exist yet.
 pub fn are_same(first: Path, second: Path) -> Bool {

@@ -40,7 +40,7 @@ pub fn save_together(outputs: [Output], edit saved: List<Text>) {
   for edit target in targets { target.open_old_file() }
 
   // Of two files, one that couldn't be put back is replaced last.
-  targets.sort_by(target => (Int(target.kind), target.is_unreadable_file()))
+  targets.sort_by(target => (target.kind.turn, target.is_unreadable_file()))
 
   var begun = 0  // how many of the targets may have changed
   {
@@ -71,7 +71,7 @@ pub fn save_together(outputs: [Output], edit saved: List<Text>) {
 // If the second file has to stay new, so does the first, and the two still match.
 fn undo(targets: [Target], edit saved: List<Text>) {
   for target in reverse targets {
-    if not target.can_be_put_back() { continue }
+    if not target.kind.can_be_put_back { continue }
     saved.retain(name => name != target.name)
     target.put_back()
   }
@@ -88,9 +88,6 @@ fn Target.of(output: Output) -> Target {
 
 fn Target.is_existing_file(self) -> Bool { @kind is :file and @old_stat is not none }
 
-// A descriptor's file is only written in place if it's empty.
-fn Target.is_empty_descriptor(self) -> Bool { @kind is :descriptor and @old_stat?.size == 0 }
-
 fn Target.open_old_file(edit self) {
   if not @is_existing_file() { return }
   @old_file = io.open(@path) catch io.Error { reason: :denied, .. } { return }
@@ -105,25 +102,28 @@ fn Target.not_saved(self, cause: io.Error) -> NotSaved {
   NotSaved { cause: if has_remark { cause } else { io.error(@path, cause.reason) } }
 }
 
-// A descriptor that wasn't open counts as a missing file, and save_with refuses it even if one of
-// our own files has taken its number since.
 fn Target.write(self) {
-  {
-    if @kind is :file {
-      io.save_with(@path, add => add(@svg))
-    } else if places.spells_standard_output(@path) {
-      // With no reader, save_or_print would end the program before anything was put back.
-      io.write_stdout(@svg)
-    } else if @is_empty_descriptor() and places.is_nameless(@path) {
-      // save_or_print would sync it, which is refused for a file that can't outlast a power cut.
-      file = file_changes.create(@path, durable: false)
-      file.add(@svg)
+  write_as(@kind, @path, @svg) catch e { fail @not_saved(e) }
+}
+
+fn write_as(kind: Kind, path: Path, svg: Str) {
+  match kind {
+    // A descriptor that wasn't open counts as a missing file, and save_with refuses it even if one
+    // of our own files has taken its number since.
+    :file => io.save_with(path, add => add(svg))
+
+    // With no reader, save_or_print would end the program before anything was put back.
+    :standard_output => io.write_stdout(svg)
+
+    // save_or_print would sync it, which is refused for a file that can't outlast a power cut.
+    :nameless_descriptor => {
+      file = file_changes.create(path, durable: false)
+      file.add(svg)
       file.close()
-    } else {
-      io.save_or_print(@path, add => add(@svg))
     }
-  } catch e {
-    fail @not_saved(e)
+
+    :other | :empty_descriptor | :filled_descriptor | :link_to_descriptor | :stream =>
+      io.save_or_print(path, add => add(svg))
   }
 }
 
@@ -143,13 +143,11 @@ fn Target.write_after(self, step: fn() fails NotSaved | OnePlace | io.Error) {
   }
 }
 
-fn Target.can_be_put_back(self) -> Bool { @kind is :file or @is_empty_descriptor() }
-
 // Undoes a write that may have failed at any point.
 fn Target.put_back(self) {
-  require @can_be_put_back()
+  require @kind.can_be_put_back
 
-  if @kind is :descriptor {
+  if @kind is :empty_descriptor | :nameless_descriptor {
     io.open_to_write(@path, create: false).resize(0)
   } else if @was_replaced() {
     @put_back_file()
