@@ -55,7 +55,12 @@ fn run(options: Options, edit saved: List<Text>) {
     outputs.push(Output { name: file.text(), path: file.path(), svg: picture.key(edition) })
   }
 
-  saving.save_together(outputs, edit saved)
+  saving.save_together(outputs) catch failure {
+    saved = failure.left_saved
+    fail failure.cause
+  }
+
+  saved = outputs.map(output => output.name)
 
   // Text after a picture would spoil it.
   if outputs.any(output => places.is_standard_output(output.path)) { return }
@@ -83,8 +88,9 @@ fn main() -> u8 {
     exit_code = match e {
       paper.SameAnswer(_) =>
         cli.report(cli.invalid("cross-sums", "--yesterday would give away today's answer"))
-      saving.OnePlace(_) => cli.report(cli.invalid("cross-sums", "--svg and --key name one file"))
-      saving.NotSaved(failure) => io.report(1, "cross-sums: {failure.cause}")
+      saving.Cause(:one_place) =>
+        cli.report(cli.invalid("cross-sums", "--svg and --key name one file"))
+      saving.Cause(:io_error(reason)) => io.report(1, "cross-sums: {reason}")
       io.Error(reason) => io.report(1, "cross-sums: {reason}")
     }
 

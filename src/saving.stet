@@ -10,29 +10,47 @@ pub data Output {
   svg: Text,
 }
 
-// Both outputs lead to one place.
-pub data OnePlace {}
+pub type Cause =
+  | one_place  // both outputs lead to it
+  | io_error(io.Error)
 
-pub data NotSaved { cause: io.Error }
+// `left_saved` names the outputs that stay saved or sent all the same. A file whose own undoing
+// failed is logged instead, since it may be old or new.
+pub data NotSaved { cause: Cause, left_saved: List<Text> }
 
-// An output, and what was at its place before anything was written.
+// An output, what was at its place before anything was written, and how far it has got.
 type Target {
-  name: Text,
-  path: Path,
-  svg: Text,
+  output: Output,
   kind: Kind,
   old_stat: io.Stat?,
-  old_file: io.File?,  // stays readable after it's replaced; none if we may not read it
+  old_file: io.File? = none,  // stays readable after it's replaced; none if we may not read it
+  progress: Progress = :untouched,
 }
+
+type Progress = untouched | maybe_changed | saved
 
 // If this fails, the files are as they were. No pair of renames is atomic, so where a failure only
 // shows after one file has changed, that file is put back.
-//
-// However it ends, `saved` has the names of the outputs that are left saved or sent, in their
-// order. A file whose own undoing failed is logged instead, since it may be old or new.
-pub fn save_together(outputs: [Output], edit saved: List<Text>) {
+pub fn save_together(outputs: [Output]) {
   require outputs.size <= 2
 
+  var targets = List<Target>()
+  {
+    targets = look_at(outputs)
+    write_all(edit targets, outputs)
+  } catch failure {
+    undo(edit targets) catch e { Log.line("cross-sums: couldn't undo the save of {e}") }
+    cause = match failure {
+      Cause(cause) => cause
+      io.Error(error) => Cause.io_error(error)
+    }
+
+    fail NotSaved { cause, left_saved: saved_names(targets) }
+  }
+}
+
+// Returns the targets in the order that they're to be written.
+fn look_at(outputs: [Output]) -> List<Target> {
   refuse_one_place(outputs)
 
   // Both places are looked at before a file is opened, or /dev/fd/3 could lead to that file.
@@ -41,69 +59,56 @@ pub fn save_together(outputs: [Output], edit saved: List<Text>) {
 
   // Of two files, one that couldn't be put back is replaced last.
   targets.sort_by(target => (target.kind.turn, target.is_unreadable_file()))
+  targets
+}
 
-  var begun = 0  // how many of the targets may have changed
-  {
-    if targets is [first, second] {
-      second.write_after(() => {
-        begun = 1
-        first.write()
-        saved = [first.name]
+fn write_all(edit targets: [Target], outputs: [Output]) {
+  if targets.size == 1 {
+    targets[0].write_after(() => {})
+  } else if targets.size == 2 {
+    targets.edit_two(0, 1, (first, second) => second.write_after(() => {
+      first.write()
 
-        // A disk that ignores case only shows that two names are one when the file exists.
-        refuse_one_place(outputs)
-        begun = 2
-      })
-    } else if targets is [only] {
-      only.write_after(() => { begun = 1 })
-    }
-  } catch failure {
-    undo(targets[..begun], edit saved) catch e {
-      Log.line("cross-sums: couldn't undo the save of {e}")
-    }
-
-    fail failure
+      // A disk that ignores case only shows that two names are one when the file exists.
+      refuse_one_place(outputs)
+    }))
   }
-
-  saved = outputs.map(output => output.name)
 }
 
 // If the second file has to stay new, so does the first, and the two still match.
-fn undo(targets: [Target], edit saved: List<Text>) {
-  for target in reverse targets {
-    if not target.kind.can_be_put_back { continue }
-    saved.retain(name => name != target.name)
-    target.put_back()
+fn undo(edit targets: [Target]) {
+  for edit target in reverse targets {
+    if target.progress != :untouched and target.kind.can_be_put_back { target.put_back() }
   }
 }
 
+fn saved_names(targets: [Target]) -> List<Text> {
+  targets.filter_map(target => if target.progress == :saved { target.output.name } else { none })
+}
+
 fn refuse_one_place(outputs: [Output]) {
-  if outputs is [first, second] and places.are_same(first.path, second.path) { fail OnePlace {} }
+  if outputs is [first, second] and places.are_same(first.path, second.path) {
+    fail Cause.one_place
+  }
 }
 
 fn Target.of(output: Output) -> Target {
-  Output { name, path, svg } = output
-  Target { name, path, svg, kind: places.kind_of(path), old_stat: io.stat(path), old_file: none }
+  Target { output, kind: places.kind_of(output.path), old_stat: io.stat(output.path) }
 }
 
 fn Target.is_existing_file(self) -> Bool { @kind is :file and @old_stat is not none }
 
 fn Target.open_old_file(edit self) {
   if not @is_existing_file() { return }
-  @old_file = io.open(@path) catch io.Error { reason: :denied, .. } { return }
+  @old_file = io.open(@output.path) catch io.Error { reason: :denied, .. } { return }
 }
 
 fn Target.is_unreadable_file(self) -> Bool { @is_existing_file() and @old_file is none }
 
-// Names the path that the user gave, since an error may name where a link leads. One that has a
-// remark after that path is kept whole.
-fn Target.not_saved(self, cause: io.Error) -> NotSaved {
-  has_remark = cause.path.starts_with("{@path} (")
-  NotSaved { cause: if has_remark { cause } else { io.error(@path, cause.reason) } }
-}
-
-fn Target.write(self) {
-  write_as(@kind, @path, @svg) catch e { fail @not_saved(e) }
+fn Target.write(edit self) {
+  @progress = :maybe_changed
+  write_as(@kind, @output.path, @output.svg) catch e { fail @output.cause_of(e) }
+  @progress = :saved
 }
 
 fn write_as(kind: Kind, path: Path, svg: Str) {
@@ -128,40 +133,54 @@ fn write_as(kind: Kind, path: Path, svg: Str) {
 }
 
 // A file's whole draft is on the disk before `step` runs, so that only its rename is left.
-fn Target.write_after(self, step: fn() fails NotSaved | OnePlace | io.Error) {
-  if @kind is :file {
-    file_changes.save_by_writer(@path, draft => {
-      draft.add(@svg)
-      draft.sync()
-      step()
-    }) catch io.Error(e) {
-      fail @not_saved(e)
-    }
-  } else {
+fn Target.write_after(edit self, step: fn() fails Cause | io.Error) {
+  if @kind is not :file {
     step()
-    @write()
+    return @write()
   }
+
+  file_changes.save_by_writer(@output.path, draft => {
+    draft.add(@output.svg)
+    draft.sync()
+    step()
+    @progress = :maybe_changed
+  }) catch io.Error(e) {
+    fail @output.cause_of(e)
+  }
+
+  @progress = :saved
+}
+
+// Names the path that the user gave, since an error may name where a link leads. One that has a
+// remark after that path is kept whole.
+fn Output.cause_of(self, error: io.Error) -> Cause {
+  has_remark = error.path.starts_with("{@path} (")
+  :io_error(if has_remark { error } else { io.error(@path, error.reason) })
 }
 
 // Undoes a write that may have failed at any point.
-fn Target.put_back(self) {
+fn Target.put_back(edit self) {
   require @kind.can_be_put_back
 
+  @progress = :maybe_changed
   if @kind is :empty_descriptor | :nameless_descriptor {
-    io.open_to_write(@path, create: false).resize(0)
+    io.open_to_write(@output.path, create: false).resize(0)
   } else if @was_replaced() {
     @put_back_file()
   }
+
+  @progress = :untouched
 }
 
 // Whether the path now has a new file with our picture, and not one that another run has saved.
 fn Target.was_replaced(self) -> Bool {
-  stat = io.stat(@path)
-  stat is not none and stat != @old_stat and io.read(@path) == @svg.bytes
+  stat = io.stat(@output.path)
+  stat is not none and stat != @old_stat and io.read(@output.path) == @output.svg.bytes
 }
 
 fn Target.put_back_file(self) {
-  if @old_stat is none { return io.remove(file_details.resolve_link(@path)) }
-  some(old_file) = @old_file else fail io.error(@path, :denied)
-  io.save_with(@path, add => old_file.read_with(chunk => add(chunk)))
+  path = @output.path
+  if @old_stat is none { return io.remove(file_details.resolve_link(path)) }
+  some(old_file) = @old_file else fail io.error(path, :denied)
+  io.save_with(path, add => old_file.read_with(chunk => add(chunk)))
 }
