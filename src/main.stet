@@ -1,8 +1,7 @@
-// The command: reads the options, makes a puzzle and prints it.
+// The command: reads the options, makes a puzzle, saves its pictures and prints it.
 import cli
 import io
 import ./board
-import ./ink
 import ./level { Level }
 import ./paper { Paper }
 import ./picture
@@ -30,73 +29,67 @@ Options is cli.Cli {
   yesterday as "--yesterday N"
 }
 
-// Whether a picture would take the place of the text.
-fn prints_a_picture(options: Options) -> Bool {
-  is_printed(options.svg?.path()) or is_printed(options.key?.path())
+fn main() -> u8 {
+  options = cli.read<Options>("cross-sums") catch e { return cli.report(e) }
+
+  // A path that can't be looked at is let through, and is reported when it's saved.
+  if options.steps and options.paths().any(path => replaces_text(path) catch _ { false }) {
+    return refuse("--steps can't be printed with a picture on standard output")
+  }
+
+  issue = make(options) catch paper.SameAnswer(_) {
+    return refuse("--yesterday would give away today's answer")
+  }
+
+  outputs = draw(issue, options)
+  saving.save_together(outputs) catch e { return report(e.cause, e.left_saved) }
+  print(issue, options) catch e {
+    return report(:io_error(e), outputs.map(output => output.name))
+  }
+
+  0
 }
 
-// A path that can't be looked at isn't standard output, and is reported when it's saved.
-fn is_printed(path: Path?) -> Bool {
-  path is some(named) and (places.is_standard_output(named) catch _ { false })
+// Where the pictures go, the puzzle's first.
+fn Options.paths(self) -> List<Path> { [@svg?.path(), @key?.path()].filter_map(path => path) }
+
+// A picture on standard output takes the place of the text, which would spoil it.
+fn replaces_text(path: Path) -> Bool { places.is_standard_output(path) }
+
+fn make(options: Options) -> Paper {
+  paper.make(options.level, options.ride, options.seed, options.yesterday)
 }
 
-// `saved` gets the names of the pictures that stay saved or sent, even if the run fails.
-fn run(options: Options, edit saved: List<Text>) {
-  Paper { today: edition, yesterday } =
-    paper.make(options.level, options.ride, options.seed, options.yesterday)
-  squares = board.of(edition.puzzle)
+fn draw(issue: Paper, options: Options) -> List<Output> {
+  today = issue.today
   var outputs = List<Output>()
   if options.svg is some(file) {
-    svg = picture.puzzle(squares, edition.caption(), edition.level, yesterday)
+    svg = picture.puzzle(board.of(today.puzzle), today.caption(), today.level, issue.yesterday)
     outputs.push(Output { name: file.text(), path: file.path(), svg })
   }
 
   if options.key is some(file) {
-    outputs.push(Output { name: file.text(), path: file.path(), svg: picture.key(edition) })
+    outputs.push(Output { name: file.text(), path: file.path(), svg: picture.key(today) })
   }
 
-  saving.save_together(outputs) catch failure {
-    saved = failure.left_saved
-    fail failure.cause
-  }
-
-  saved = outputs.map(output => output.name)
-
-  // Text after a picture would spoil it.
-  if outputs.any(output => places.is_standard_output(output.path)) { return }
-  var text = "Cross Sums\n{edition.caption()}\n\n{board.text(squares)}"
-  if options.steps {
-    grid = edition.puzzle.grid
-    text.add("\n{ink.work(grid, edition.puzzle.clues).text(grid)}")
-  }
-
-  if yesterday is some(earlier) { text.add("\n{earlier.text()}") }
-
-  io.write_stdout(text)
+  outputs
 }
 
-fn main() -> u8 {
-  options = cli.read<Options>("cross-sums") catch e { return cli.report(e) }
-  if options.steps and prints_a_picture(options) {
-    return cli.report(
-      cli.invalid("cross-sums", "--steps can't be printed with a picture on standard output")
-    )
+// The paths are looked at afresh, since a file that a save has replaced isn't standard output.
+fn print(issue: Paper, options: Options) {
+  if options.paths().any(path => replaces_text(path)) { return }
+  io.write_stdout(issue.text(options.steps))
+}
+
+fn refuse(reason: LogLine) -> u8 { cli.report(cli.invalid("cross-sums", reason)) }
+
+// Gives the reason for a failure, and then names each picture that stays saved or was sent.
+fn report(cause: saving.Cause, left_saved: [Text]) -> u8 {
+  exit_code = match cause {
+    :one_place => refuse("--svg and --key name one file")
+    :io_error(error) => io.report(1, "cross-sums: {error}")
   }
 
-  var saved = List<Text>()
-  run(options, edit saved) catch e {
-    exit_code = match e {
-      paper.SameAnswer(_) =>
-        cli.report(cli.invalid("cross-sums", "--yesterday would give away today's answer"))
-      saving.Cause(:one_place) =>
-        cli.report(cli.invalid("cross-sums", "--svg and --key name one file"))
-      saving.Cause(:io_error(reason)) => io.report(1, "cross-sums: {reason}")
-      io.Error(reason) => io.report(1, "cross-sums: {reason}")
-    }
-
-    for name in saved { Log.line("cross-sums: {quoted_line(name)} was saved") }
-    return exit_code
-  }
-
-  0
+  for name in left_saved { Log.line("cross-sums: {quoted_line(name)} was saved") }
+  exit_code
 }

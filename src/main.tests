@@ -4,6 +4,7 @@ import server/scenarios {
   CommandResult, check_concurrent, main_host, read_file, run_command, start_command, write_file,
 }
 import ./answer
+import ./ink
 import ./maker
 
 fn with_tool(scene: fn()) { scenarios.run(main, autostart: false, scene) }

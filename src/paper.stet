@@ -1,5 +1,7 @@
 // Chooses what one day's paper prints: today's puzzle, and perhaps an earlier one's answer.
 import ./answer { Answer }
+import ./board
+import ./ink
 import ./level { Level }
 import ./maker { Edition }
 import ./ride { Ride }
@@ -41,4 +43,16 @@ pub fn make(level: Level, ride: Ride, seed: Int?, yesterday_seed: Int?) -> Paper
     if yesterday?.rows != answer.of(today).rows { return Paper { today, yesterday } }
     if seed is not none { fail SameAnswer {} }
   }
+}
+
+// Today's puzzle, then its steps in ink if they're wanted, and then any earlier answer.
+pub fn Paper.text(self, with_steps: Bool) -> Text {
+  puzzle = @today.puzzle
+  var text = "Cross Sums\n{@today.caption()}\n\n{board.text(board.of(puzzle))}"
+  if with_steps {
+    text.add("\n{ink.work(puzzle.grid, puzzle.clues).text(puzzle.grid)}")
+  }
+
+  if @yesterday is some(earlier) { text.add("\n{earlier.text()}") }
+  text
 }

@@ -68,6 +68,13 @@ for (option, picture), stdout in product(pictures.items(), (file, pipe, socket_p
 for option, picture in pictures.items():
     assert run([option, "stdout"], file) == picture, f"{option} names standard output's own file"
 
+    # Once its name is replaced, the file that standard output has open is another place.
+    writer, _ = file("stdout")
+    os.link("stdout", f"kept{option}")
+    subprocess.run(COMMAND + [option, "stdout"], stdout=writer, check=True, timeout=30)
+    os.close(writer)
+    assert Path(f"kept{option}").read_bytes() == text, f"{option} keeps the text from its old file"
+
 # /dev/tty isn't a name for standard output, so a terminal gets the picture and then the text.
 child, terminal = pty.fork()
 if child == 0:
