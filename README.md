@@ -121,7 +121,7 @@ The maker (`make` in src/maker.stet) checks each puzzle as it goes, and throws a
 - The sizes, longest runs and minutes in src/ride.stet, the options, the exit codes and the saving of files. test/outputs.py sends the pictures to files, links and pipes, and test/nameless.py to open files that have no name.
 - That the pictures are saved together or not at all, and that one place for both is refused, as is `--steps` with a picture on standard output. test/together.py tries pairs of real places, and src/main.tests fails each change to a simulated disk in turn.
 - That a run which fails names each picture that it leaves changed. test/reports.py tries pairs of real places with a standard output that fails, and src/main.tests fails each call to a simulated disk, and the undoing too.
-- That a number keeps its puzzle. test/run.sh notices if any of 76 standard puzzles changes, and test/gentle_numbers.sh if any of 300 gentle ones does.
+- That a number keeps its puzzle. test/numbers.sh notices if any of 75 standard puzzles changes, or any of 300 gentle ones.
 - That the maker's changes of digits and blocks are near the ambiguity. In a gentle puzzle, they're near any of the cells that steps in ink leave empty.
 - That the maker finishes. It starts again until it has a puzzle, with no limit.
 
