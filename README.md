@@ -114,9 +114,9 @@ The maker (`make` in src/maker.stet) checks each puzzle as it goes, and throws a
 ## What's only tested
 
 - That the text and the pictures show the board under the right caption, and that the key shows the answer and the puzzle doesn't. test/read_back.py reads all three back, for six puzzles of each level and ride, and solves them with code of its own.
-- That the text and the puzzle's picture show yesterday's rows, and that the rest of them and the key stay as they are. test/read_back.py compares them with that number's key and with a run without `--yesterday`, and test/yesterday.sh has the owner's examples.
+- That the text and the puzzle's picture show yesterday's rows, and that the rest of them and the key stay as they are. test/read_back.py compares them with that number's key and with a run without `--yesterday`, and test/examples.sh has the owner's examples.
 - That the key circles the place to start, tints its runs and words the reasons rightly, and that no place is easier.
-- That the steps come in the right order, begin at the circled cell and only stop when none is on offer, that their seconds are counted rightly, and that the printed lines say what the steps hold. They're compared with a plain version (src/plain_pen.tests), with test/read_back.py's own, and with the owner's examples (test/steps.sh).
+- That the steps come in the right order, begin at the circled cell and only stop when none is on offer, that their seconds are counted rightly, and that the printed lines say what the steps hold. They're compared with a plain version (src/plain_pen.tests), with test/read_back.py's own, and with the owner's examples (test/examples.sh).
 - That the reader with a pencil does nothing but those looks, so that no guess is needed, and that it counts its seconds rightly. It's compared with counts made by hand, and on all three rides with a plain version (src/plain_reader.tests).
 - The sizes, longest runs and minutes in src/ride.stet, the options, the exit codes and the saving of files. test/outputs.py sends the pictures to files, links and pipes, and test/nameless.py to open files that have no name.
 - That the pictures are saved together or not at all, and that one place for both is refused, as is `--steps` with a picture on standard output. test/together.py tries pairs of real places, and src/main.tests fails each change to a simulated disk in turn.
