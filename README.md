@@ -118,8 +118,8 @@ The maker (`make` in src/maker.stet) checks each puzzle as it goes, and throws a
 - That the key circles the place to start, tints its runs and words the reasons rightly, and that no place is easier.
 - That the steps come in the right order, begin at the circled cell and only stop when none is on offer, that their seconds are counted rightly, and that the printed lines say what the steps hold. They're compared with a plain version (src/plain_pen.tests), with test/read_back.py's own, and with the owner's examples (test/examples.sh).
 - That the reader with a pencil does nothing but those looks, so that no guess is needed, and that it counts its seconds rightly. It's compared with counts made by hand, and on all three rides with a plain version (src/plain_reader.tests).
-- The sizes, longest runs and minutes in src/ride.stet, the options, the exit codes and the saving of files. test/saving_to_each_place.py sends the pictures to files, links and pipes, and test/nameless.py to open files that have no name.
-- That the pictures are saved together or not at all, and that one place for both is refused, as is `--steps` with a picture on standard output. test/together.py tries pairs of real places, and src/main.tests fails each change to a simulated disk in turn.
+- The sizes, longest runs and minutes in src/ride.stet, the options, the exit codes and the saving of files. test/saving_to_each_place.py sends the pictures to files, links and pipes, and test/saving_to_nameless_files.py to open files that have no name.
+- That the pictures are saved together or not at all, and that one place for both is refused, as is `--steps` with a picture on standard output. test/saving_fails_harmlessly.py tries pairs of real places, and src/main.tests fails each change to a simulated disk in turn.
 - That a run which fails names each picture that it leaves changed. test/saving_says_what_stays.py tries pairs of real places with a standard output that fails, and src/main.tests fails each call to a simulated disk, and the undoing too.
 - That a number keeps its puzzle. test/numbers.sh notices if any of 75 standard puzzles changes, or any of 300 gentle ones.
 - That the maker's changes of digits and blocks are near the ambiguity. In a gentle puzzle, they're near any of the cells that steps in ink leave empty.

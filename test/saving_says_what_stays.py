@@ -54,7 +54,7 @@ def check(kinds, redirection):
 
 for svg, key in product(GOOD + BAD + [None], repeat=2):
     if svg is key and svg in (standard_output, missing_folder):
-        continue  # One place for both is a wrong option, which together.py tries.
+        continue  # One place for both is a wrong option, which saving_fails_harmlessly.py tries.
 
     for redirection in ("> /dev/full", ">&-", ""):
         check((svg, key), redirection)

@@ -1,47 +1,57 @@
 #!/usr/bin/env python3
-"""Tries pairs of places for the two pictures, on a real disk and with real pipes.
+"""Saves that fail or are refused: tries pairs of places, on a real disk and with real pipes.
 
-A run that fails has to leave the whole folder as it was, and send nothing anywhere.
+Such a run has to leave the whole folder as it was, and send nothing anywhere.
 """
-import os
-import subprocess
-import tempfile
 from itertools import product
-from pathlib import Path
 
-SETUP = """
-mkdir -p sub/deep; echo old > old; echo log > log; touch stdout empty; mkfifo fifo
-ln -s loop loop; ln -s missing/file to-missing; ln -s /dev/full to-device
-ln old hard; ln -s fifo to-fifo; ln -s /dev/stdout to-stdout; ln -s sub/deep to-deep
-for name in old new; do
-  ln -s $name to-$name; ln -s ../to-$name sub/$name; ln -s "$PWD/$name" full-$name
-done
-"""
+from harness import NO_ROOM_FOR_THE_KEY, Folder, link, named_pipe, old_file
+
+FILES = {"old": "old\n", "log": "log\n", "stdout": "", "empty": ""}
+LINKS = {
+    "loop": "loop",
+    "to-missing": "missing/file",
+    "to-device": "/dev/full",
+    "to-fifo": "fifo",
+    "to-stdout": "/dev/stdout",
+    "to-deep": "sub/deep",
+}
+
+
+def fill(folder):
+    (folder.path / "sub/deep").mkdir(parents=True)
+    for name, contents in FILES.items():
+        old_file(folder, name, contents)
+
+    (folder.path / "hard").hardlink_to(folder.path / "old")
+    for name, target in LINKS.items():
+        link(folder, name, target)
+
+    for name in ("old", "new"):
+        link(folder, f"to-{name}", name)
+        link(folder, f"sub/{name}", f"../to-{name}")
+        link(folder, f"full-{name}", folder.path / name)
 
 
 def state(folder):
     """Each name's identity, mode and contents, so even a file that's been put back differs."""
-    def describe(path):
-        stat = path.lstat()
-        is_plain = path.is_file() and not path.is_symlink()
-        return stat.st_ino, stat.st_mode, is_plain and path.read_bytes()
+    def describe(name, contents):
+        stat = (folder.path / name).lstat()
+        return stat.st_ino, stat.st_mode, contents
 
-    return {path: describe(path) for path in Path(folder).rglob("*")}
+    return {name: describe(name, contents) for name, contents in folder.contents().items()}
 
 
 def expect_harmless_failure(options, exit_code, words, prefix=""):
-    """The options are a shell's words, so they can redirect. Standard output begins as a pipe."""
-    with tempfile.TemporaryDirectory(dir=".") as folder:
-        subprocess.run(["sh", "-ec", SETUP], cwd=folder, check=True)
-        fifo = os.open(f"{folder}/fifo", os.O_RDONLY | os.O_NONBLOCK)
+    with Folder() as folder:
+        fill(folder)
+        fifo = named_pipe(folder, "fifo")
         before = state(folder)
-        command = f'{prefix} exec "$PROGRAM" --ride short --seed 2 {options}'
-        run = subprocess.run(command, shell=True, cwd=folder, capture_output=True, timeout=30)
+        run = folder.run(options, prefix=prefix)
         assert run.returncode == exit_code and words in run.stderr.decode(), f"{options}: {run}"
         assert state(folder) == before, f"{options}: the folder has changed"
-        assert run.stdout == os.read(fifo, 1) == b"", f"{options}: something was sent"
+        assert run.stdout == fifo.read() == b"", f"{options}: something was sent"
         assert b"<svg" not in run.stderr, f"{options}: a picture went to standard error"
-        os.close(fifo)
 
 
 def spellings(name):
@@ -51,6 +61,7 @@ def spellings(name):
 
 STDOUT = ["/dev/stdout", "/dev/fd/1", "to-stdout"]
 
+# One place can't take both pictures, by any two of its names.
 for names, redirection in [
     (spellings("old") + ["hard", "/dev/fd/3"], "3>> old"),
     (spellings("new"), ""),
@@ -84,15 +95,14 @@ for printed, other in product(PRINTED, ("new", "/dev/stdout", "missing/file", "l
 for bad in BAD:
     expect_harmless_failure(f"--steps --svg old --key {bad} 9>> log", 1, bad)
 
-# A limit of 16 blocks of 512 bytes has room for the puzzle, so it's the key's write that fails.
-SMALL_FILES = "trap '' XFSZ; ulimit -f 16;"
-
+# There's room for the puzzle, so it's the key's write that fails.
 for (svg, redirection), key in product(GOOD, ("log", "key")):
-    expect_harmless_failure(f"--svg {svg} --key {key} {redirection}", 1, key, SMALL_FILES)
+    expect_harmless_failure(f"--svg {svg} --key {key} {redirection}", 1, key, NO_ROOM_FOR_THE_KEY)
 
 # A descriptor's file gets part of the key before that write fails.
 for svg in ("old", "new", "/dev/stdout", "/dev/stderr", "/dev/fd/9 9> stdout"):
-    expect_harmless_failure(f"--key /dev/fd/8 8> empty --svg {svg}", 1, "/dev/fd/8", SMALL_FILES)
+    options = f"--key /dev/fd/8 8> empty --svg {svg}"
+    expect_harmless_failure(options, 1, "/dev/fd/8", NO_ROOM_FOR_THE_KEY)
 
 # A descriptor that the user didn't open mustn't come to mean a file that the program has opened.
 for good, number in product(("empty", "new"), range(3, 12)):

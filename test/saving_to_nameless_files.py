@@ -5,12 +5,10 @@ Whether the run succeeds, fails or is refused, a name makes no difference to its
 prints or what the files are left with.
 """
 import os
-import subprocess
 import tempfile
 from itertools import product
-from pathlib import Path
 
-DESCRIPTORS = (7, 8)
+from harness import NO_ROOM_FOR_THE_KEY, Folder, old_file
 
 
 # Each way to open an empty file is given a path that it may use, and returns a descriptor.
@@ -41,26 +39,21 @@ def in_memory(_path):
     return os.memfd_create("picture")
 
 
-def outcome(open_file, contents, prefix, options):
-    with tempfile.TemporaryDirectory(dir=".") as folder:
-        for number in DESCRIPTORS:
-            opened = open_file(Path(folder, f"open-{number}"))
+def outcome(open_empty_file, contents, prefix, options):
+    with Folder() as folder:
+        places = []
+        for number in (7, 8):
+            opened = open_empty_file(folder.path / f"open-{number}")
             os.write(opened, contents)
-            os.dup2(opened, number)
+            places.append(folder.pass_on(os.dup2(opened, number)))
             os.close(opened)
 
-        Path(folder, "old").write_text("yesterday")
-        command = f'{prefix} exec "$PROGRAM" --ride short --seed 2 {options}'
-        run = subprocess.run(
-            command, shell=True, cwd=folder, capture_output=True, pass_fds=DESCRIPTORS, timeout=30
-        )
-        open_files = [os.pread(number, 1 << 20, 0) for number in DESCRIPTORS]
+        old_file(folder, "old")
+        run = folder.run(options, prefix=prefix)
         others = {
-            path.name: path.read_bytes()
-            for path in Path(folder).iterdir()
-            if not path.name.startswith("open-")
+            name: data for name, data in folder.contents().items() if not name.startswith("open-")
         }
-        return run.returncode, run.stderr, run.stdout, open_files, others
+        return run.returncode, run.stderr, run.stdout, [place.read() for place in places], others
 
 
 # Each has the exit code that it gives if the open files are empty.
@@ -74,9 +67,7 @@ for other, exit_code in OTHER_PLACES:
 
 CASES += [("", f"--svg /dev/fd/7 {stream}>&7", 0) for stream in (1, 2)]
 CASES += [("", "--svg /dev/stdin <&7", 0), ("", "--svg /proc/self/fd/7", 1)]
-
-# There's room for the puzzle, and for only part of the key.
-CASES.append(("trap '' XFSZ; ulimit -f 16;", "--svg /dev/fd/7 --key /dev/fd/8", 1))
+CASES.append((NO_ROOM_FOR_THE_KEY, "--svg /dev/fd/7 --key /dev/fd/8", 1))
 
 for (prefix, options, exit_code), contents in product(CASES, (b"", b"log")):
     expected = outcome(named, contents, prefix, options)
