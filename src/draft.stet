@@ -1,12 +1,12 @@
 // A grid with digits in it, on its way to being a puzzle. Its totals may still allow many fillings.
 import random { Rng }
+import ./attempt { Attempt }
 import ./clues { Clue, Filling }
 import ./digits { Digit, Digits }
 import ./grid { Direction, Grid }
 import ./ink
 import ./level { Level }
 import ./pattern
-import ./pencil { Attempt }
 import ./search
 
 pub type Draft {

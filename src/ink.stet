@@ -84,8 +84,8 @@ fn Step.combinations_left(self) -> Int { @across.combinations_left + @down.combi
 
 pub data Working {
   steps: List<Step>,
-  empty: List<Size>,       // the white cells that are left when no step is on offer
-  possible: List<Digits>,  // each cell's digit, or if it's empty, those that both its runs leave
+  empty: List<Size>,    // the white cells that are left when no step is on offer
+  marks: List<Digits>,  // each cell's digit, or if it's empty, those that both its runs leave
 }
 
 pub fn Working.seconds(self) -> Int {
@@ -106,12 +106,12 @@ pub fn work(grid: Grid, given: [Clue]) -> Working {
   // No digit ever has to be crossed out, since each is in every filling that fits.
   claim every filling: Filling {
     if has_its_clues and clues.fits(grid, given, filling) {
-      agree_with(result.steps, filling) and allows(result.possible, filling)
+      agree_with(result.steps, filling) and allows(result.marks, filling)
     }
   }
 
   claim every cell in result.empty {
-    cell < result.possible.size and result.possible[cell].single() is none
+    cell < result.marks.size and result.marks[cell].single() is none
   }
 
   crossings = clues.by_cell(grid, given)
@@ -129,10 +129,10 @@ pub fn work(grid: Grid, given: [Clue]) -> Working {
     steps.push(step)
   }
 
-  possible = possible_digits(steps, empty, crossings, outlooks)
+  marks = marks_after(steps, empty, crossings, outlooks)
   prove every filling: Filling {
     if has_its_clues and clues.fits(grid, given, filling) {
-      agree_with(steps, filling) and allows(possible, filling)
+      agree_with(steps, filling) and allows(marks, filling)
     }
   } by {
     steps_are_right(steps, grid, given, filling)
@@ -143,13 +143,13 @@ pub fn work(grid: Grid, given: [Clue]) -> Working {
       leaves_the_right_digit(outlooks[down], given[down], steps, filling, cell)
     }
 
-    prove every cell in 0..possible.size { possible[cell].has(filling[cell]) }
+    prove every cell in 0..marks.size { marks[cell].has(filling[cell]) }
   }
 
-  Working { steps, empty, possible }
+  Working { steps, empty, marks }
 }
 
-fn possible_digits(
+fn marks_after(
   steps: [Step],
   empty: [Size],
   crossings: [Crossing],
@@ -162,15 +162,15 @@ fn possible_digits(
 
   claim every cell in 0..result.size { empty.has(cell) or shows_digit(result[cell], cell, steps) }
 
-  var possible = List.filled(crossings.size, Digits.only(0))
+  var marks = List.filled(crossings.size, Digits.only(0))
   for at, step in steps {
-    invariant every cell in 0..possible.size { shows_digit(possible[cell], cell, steps[..at]) }
+    invariant every cell in 0..marks.size { shows_digit(marks[cell], cell, steps[..at]) }
 
-    possible[step.cell] = Digits.only(step.digit)
+    marks[step.cell] = Digits.only(step.digit)
   }
 
-  for cell in empty { possible[cell] = in_common(crossings[cell], outlooks) }
-  possible
+  for cell in empty { marks[cell] = in_common(crossings[cell], outlooks) }
+  marks
 }
 
 // Brings the outlooks of the step's two runs up to date.

@@ -1,9 +1,10 @@
 // How a puzzle is meant to be solved: a gentle one in ink, and a standard one with a pencil.
+import ./attempt { Attempt }
 import ./clues { Clue, Filling }
 import ./digits { Digits }
 import ./grid { Grid }
 import ./ink
-import ./pencil { Attempt }
+import ./pencil
 
 pub type Level = gentle | standard
 
@@ -33,13 +34,11 @@ pub fn Level.attempt(self, grid: Grid, given: [Clue]) -> Attempt {
   match self {
     :gentle => {
       working = ink.work(grid, given)
-      prove every answer: Filling {
-        if (Attempt { marks: working.possible, seconds: 0 }).ends_with(answer) {
-          working.empty.is_empty()
-        }
-      }
 
-      Attempt { marks: working.possible, seconds: working.seconds() }
+      // A cell that's still empty isn't down to one mark, so it doesn't show the answer's digit.
+      prove if working.empty.first() is some(cell) { working.marks[cell].single() is none }
+
+      Attempt { marks: working.marks, seconds: working.seconds() }
     }
     :standard => pencil.work(grid, given)
   }

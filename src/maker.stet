@@ -1,10 +1,10 @@
 // Makes a puzzle: lays out blocks, fills in digits, and changes both until only one filling fits.
 import random { Rng }
+import ./attempt { Attempt }
 import ./draft { Draft }
 import ./ink { Step }
 import ./level { Level }
 import ./pattern
-import ./pencil { Attempt }
 import ./puzzle { Puzzle }
 import ./ride { Ride }
 import ./start { Start }
