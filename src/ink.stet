@@ -15,8 +15,8 @@ pub type Outlook {
   total: Int,
   length: Size,
   written: Digits,
-  combinations_left: Size,
-  leaves: Digits,
+  pub readonly combinations_left: Size,
+  pub readonly leaves: Digits,
 }
   // A run leaves the digits of its combinations left, less those that are written in it.
   claim every digit: Digit {
@@ -190,6 +190,13 @@ pub spec fn are_first_steps(steps: [Step], grid: Grid, given: [Clue]) -> Bool {
   rises(steps.map(step => step.cell)) and every step in steps { step.follows(grid, given, []) }
 }
 
+// Whether the two runs of this crossing, with nothing written in them, share just the step's digit.
+pub spec fn Step.is_first_at(self, crossing: Crossing, given: [Clue]) -> Bool {
+  (given.get(crossing.across) is some(across) and @across.is_of(across, []))
+    and (given.get(crossing.down) is some(down) and @down.is_of(down, []))
+    and @across.leaves.intersection(@down.leaves).single() == @digit
+}
+
 spec fn rises(cells: [Size]) -> Bool {
   every i in 0..cells.size {
     every j in 0..i { cells[j] < cells[i] }
@@ -199,6 +206,9 @@ spec fn rises(cells: [Size]) -> Bool {
 // The steps that are on offer before anything is written.
 pub fn first_steps(grid: Grid, given: [Clue]) -> List<Step> {
   claim if clues.belong_to(grid, given) { are_first_steps(result, grid, given) }
+  claim every step in result {
+    grid.is_white(step.cell) and step.is_first_at(clues.by_cell(grid, given)[step.cell], given)
+  }
 
   crossings = clues.by_cell(grid, given)
   outlooks = given.map(clue => look_at(clue, Digits.empty()))
@@ -249,13 +259,13 @@ fn in_common(crossing: Crossing, outlooks: [Outlook]) -> Digits {
 }
 
 // Cells are numbered row by row, so the last tie goes to the top row and then the leftmost column.
-fn easiest(offers: [Step]) -> Step? {
+pub fn easiest(offers: [Step]) -> Step? {
   offers.min_by(
     step => (step.combinations_left(), step.across.length + step.down.length, step.cell)
   )
 }
 
-fn look_at(clue: Clue, written: Digits) -> Outlook {
+pub fn look_at(clue: Clue, written: Digits) -> Outlook {
   claim result.total == clue.total and result.length == clue.run.cells.size
   claim result.written == written
 

@@ -1,7 +1,7 @@
 // A good place to start: a cell that can be filled in from its two totals alone.
-import ./clues { Clue, Filling, meets }
-import ./combinations
+import ./clues { Clue, Filling }
 import ./digits { Digit, Digits }
+import ./ink
 import ./puzzle { Puzzle }
 
 pub data Start { cell: Size, digit: Digit, across: Clue, down: Clue }
@@ -26,38 +26,20 @@ spec fn forces(across: Clue, down: Clue, cell: Size, digit: Digit) -> Bool {
   }
 }
 
-// Of the cells whose totals share just one digit, returns the easiest to spot.
+// The place to start is where the first step in ink is taken.
 pub fn find(puzzle: Puzzle) -> Start? {
   claim if result is some(start) { start.is_sound(puzzle) }
 
-  crossings = clues.by_cell(puzzle.grid, puzzle.clues)
-  starts = puzzle.grid.white_cells().filter_map(cell => {
-    across = puzzle.clues[crossings[cell].across]
-    down = puzzle.clues[crossings[cell].down]
-    where_they_cross(cell, across, down)
-  })
+  step = try ink.easiest(ink.first_steps(puzzle.grid, puzzle.clues))
+  crossing = clues.by_cell(puzzle.grid, puzzle.clues)[step.cell]
+  (across, down) = (puzzle.clues[crossing.across], puzzle.clues[crossing.down])
 
+  prove forces(across, down, step.cell, step.digit) by { step.is_forced(crossing, puzzle.clues) }
   prove every clue in puzzle.clues { clues.fills_run(puzzle.answer, clue) } by {
     prove puzzle.grid.is_run(clue.run)
   }
 
-  prove every cell in puzzle.grid.white_cells() { puzzle.grid.is_white(cell) }
-  prove every start in starts { start.is_sound(puzzle) }
-  starts.min_by(
-    start => (
-      ways(start.across).size + ways(start.down).size,
-      start.across.run.cells.size + start.down.run.cells.size,
-    )
-  )
-}
-
-fn where_they_cross(cell: Size, across: Clue, down: Clue) -> Start? {
-  claim if result is some(start) and across.run.cells.has(cell) and down.run.cells.has(cell) {
-    forces(across, down, cell, start.digit)
-  }
-
-  digit = try usable(across).intersection(usable(down)).single()
-  Start { cell, digit, across, down }
+  Start { cell: step.cell, digit: step.digit, across, down }
 }
 
 // Gives the reason in three short sentences.
@@ -67,33 +49,8 @@ pub fn Start.explanation(self) -> List<Text> {
 
 fn describe(clue: Clue) -> Text {
   subject = "{clue.total} {clue.run.direction.name} in {clue.run.cells.size} cells"
-  digits = usable(clue).list().map(digit => "{digit}")
-  if ways(clue).size == 1 { return "{subject} must be {digits.join(" + ")}." }
+  outlook = ink.look_at(clue, Digits.empty())
+  digits = outlook.leaves.list().map(digit => "{digit}")
+  if outlook.combinations_left == 1 { return "{subject} must be {digits.join(" + ")}." }
   "{subject} can only use {digits[..digits.size - 1].join(", ")} and {digits[digits.size - 1]}."
-}
-
-fn ways(clue: Clue) -> [Digits] { combinations.making(clue.total, clue.run.cells.size) }
-
-// The digits that are in some way of making the total.
-fn usable(clue: Clue) -> Digits {
-  claim every filling: Filling {
-    if clues.fills_run(filling, clue) {
-      every cell in clue.run.cells { result.has(filling[cell]) }
-    }
-  } by {
-    combinations.none_is_missed(filling, clue.run.cells, clue.total)
-  }
-
-  var digits = Digits.empty()
-  for at, combination in ways(clue) {
-    invariant every done in ways(clue)[..at] {
-      every digit: Digit {
-        if done.has(digit) { digits.has(digit) }
-      }
-    }
-
-    digits = digits.union(combination)
-  }
-
-  digits
 }

@@ -19,6 +19,21 @@ proof fn leaves_the_right_digit(
   prove is_left(set, outlook.total, outlook.length, outlook.written) and set.has(filling[cell])
 }
 
+// However just its two runs are filled in, a first step's cell has its digit.
+pub proof fn Step.is_forced(self, crossing: Crossing, given: [Clue]) {
+  require @is_first_at(crossing, given)
+  require crossing.finds(given, @cell, :across), crossing.finds(given, @cell, :down)
+  claim every filling: Filling {
+    if clues.fills_run(filling, given[crossing.across])
+        and clues.fills_run(filling, given[crossing.down]) {
+      clues.digit_at(filling, @cell) == @digit
+    }
+  } by {
+    leaves_the_right_digit(@across, given[crossing.across], [], filling, @cell)
+    leaves_the_right_digit(@down, given[crossing.down], [], filling, @cell)
+  }
+}
+
 proof fn runs_are_filled(grid: Grid, given: [Clue], filling: [Digit]) {
   require clues.belong_to(grid, given), clues.fits(grid, given, filling)
   claim every clue in given { clues.fills_run(filling, clue) }
