@@ -1,53 +1,96 @@
 # Cross Sums for Commuters
 
-Makes crossword-shaped addition puzzles that last about one train ride. It lays out a symmetric pattern of blocks and fills it with digits. Where two fillings fit the totals, it changes digits or blocks near the ambiguity, until one filling is left and a reader can reach it without guessing.
+This program makes addition puzzles for a morning paper. Each one is shaped like a crossword, lasts about one train ride, and has exactly one answer, which a reader can reach without guessing. The program prints the puzzle as text, and can save the puzzle and its answer key as SVG pictures.
 
-## Running it
+## The game
 
-Build it with `stet release`, which writes out/main.
+The grid has white cells and blocks. A *run* is an unbroken line of white cells, across or down. The block just before each run shows its total. There are three rules:
 
-    out/main                                               # prints a new puzzle as text
-    out/main --seed 20270106 --svg puzzle.svg --key key.svg
-    out/main --ride short
-    out/main --level gentle --steps                        # needs no pencil, and shows how
+1. Put a digit from 1 to 9 in each white cell.
+2. The digits of each run must add up to its total.
+3. No digit may appear twice in one run.
+
+## Making the day's puzzle
+
+Build the program once with `stet release`, which writes out/main. This command then makes a short puzzle for Monday, 11 January 2027, and adds the answer to Friday's:
+
+    out/main --ride short --seed 20270111 --yesterday 20270108 --svg puzzle.svg --key key.svg
+
+It prints this:
+
+    Cross Sums
+    No. 20270111, short ride, about 10 minutes
+
+    +-----+-----+-----+-----+-----+-----+-----+-----+
+    |#####|24\##|30\##| 6\##|13\##|21\##|#####|#####|
+    +-----+-----+-----+-----+-----+-----+-----+-----+
+    |##\35|     |     |     |     |     |#####|#####|
+    +-----+-----+-----+-----+-----+-----+-----+-----+
+    |##\30|     |     |     |     |     |15\##|28\##|
+    +-----+-----+-----+-----+-----+-----+-----+-----+
+    |##\ 3|     |     |29\##|##\20|     |     |     |
+    +-----+-----+-----+-----+-----+-----+-----+-----+
+    |##\20|     |     |     |##\ 6|     |     |     |
+    +-----+-----+-----+-----+-----+-----+-----+-----+
+    |##\12|     |     |     | 9\##|13\ 3|     |     |
+    +-----+-----+-----+-----+-----+-----+-----+-----+
+    |#####|#####|##\35|     |     |     |     |     |
+    +-----+-----+-----+-----+-----+-----+-----+-----+
+    |#####|#####|##\24|     |     |     |     |     |
+    +-----+-----+-----+-----+-----+-----+-----+-----+
+
+    Yesterday's answer, No. 20270108
+    7 6 3 8 9 # #
+    4 3 1 2 8 # #
+    9 4 # # 4 9 7
+    5 1 9 # 2 8 9
+    1 2 7 # # 3 1
+    # # 4 2 1 5 8
+    # # 8 9 2 7 6
+
+The empty squares are the white cells. A block shows the total of the run below it, then `\`, and then the total of the run to its right. So `13\ 3` means 13 down and 3 across, and `#` stands where there's no total. Friday's answer has `#` for a block, and leaves out the top row and left column, which only hold totals.
+
+The command also saves two pictures. puzzle.svg is the one for the paper, and has the grid, the rules and Friday's answer. key.svg has Monday's answer, and circles a good place to start.
+
+The seed is the puzzle's number. With the same level and ride it always gives the same puzzle, also after an update, so tomorrow's paper can print today's answer. A daily paper should use the date as the seed, so that no number is used twice, and should keep to one level and ride.
+
+## Options
+
+Every option can be left out, so `out/main` by itself prints a new puzzle.
 
 | Option | What it does |
 |-|-|
-| `--level NAME` | `standard` (the default) may need pencil marks, and `gentle` can be done in ink |
-| `--ride NAME` | `short` is 7 by 7 cells and about 10 minutes, `regular` (the default) 9 by 9 and 20, `long` 11 by 11 and 30 |
-| `--seed N` | Sets the puzzle's number. With the same level and ride it always gives the same puzzle, also after an update, so tomorrow's paper can print today's key. It's random if left out, and is printed under the title |
-| `--svg FILE` | Saves the puzzle as a picture, with the totals in split corner cells |
-| `--key FILE` | Saves the answer as a picture, circles a good place to start, and says why |
-| `--steps` | Prints a worked solution under the grid, as far as steps in ink go. It changes neither the puzzle nor the pictures |
-| `--yesterday N` | Adds the answer to number N, at this run's level and ride, at the end of the text and as a small grid under the puzzle's instructions. It changes neither today's puzzle nor its key |
+| `--level NAME` | Sets how the puzzle is solved. A `standard` one (the default) may need pencil marks, and a `gentle` one can be done in ink. |
+| `--ride NAME` | Sets its size. `short` is 7 by 7 cells and about 10 minutes, `regular` (the default) is 9 by 9 and about 20, and `long` is 11 by 11 and about 30. |
+| `--seed N` | Sets its number, which is printed under the title. The number is random if this is left out. |
+| `--svg FILE` | Saves the puzzle as a picture, with the totals in split corner cells. |
+| `--key FILE` | Saves the answer as a picture, circles a good place to start, and says why. |
+| `--steps` | Prints a worked solution under the grid, as far as [steps in ink](#steps-in-ink) go. It changes neither the puzzle nor the pictures. |
+| `--yesterday N` | Adds the answer to number N, at this run's level and ride, at the end of the text and as a small grid under the puzzle's instructions. It changes neither today's puzzle nor its key. |
 
-The minutes are estimates. The key is the answer key, and the pattern's symmetry is a half turn.
+The exit code is 0 if all went well, 2 for a wrong option, and 1 if a picture can't be saved or the text can't be printed.
 
-A key that's made later needs the same level, ride and number, which are all in the caption. A caption that doesn't say `gentle` is a standard puzzle's. One number gives unrelated puzzles at the two levels.
+## How far you can trust it
 
-Nothing is remembered between runs, so a puzzle or a pattern may come round again. A daily paper should use the date as the seed, as in `--seed 20270106`, so that no number is used twice. This is Monday's paper, with Friday's answer:
+It's proved that every puzzle has exactly one answer, that the answer keeps the game's rules, and that every step in ink writes the answer's digit. Reading the options, writing the text, drawing the pictures and saving them are only tested. So is the promise that a number keeps its puzzle after an update. The minutes are estimates, and haven't been compared with real people.
 
-    out/main --seed 20270111 --yesterday 20270108 --svg puzzle.svg --key key.svg
+The last three sections, from [What's proved](#whats-proved) on, go through each of these.
+
+## How a puzzle is made
+
+The program lays out a pattern of blocks that's the same after a half turn, and fills it with digits. Where two fillings fit the totals, it changes digits or blocks near the ambiguity, until one filling is left and a reader can reach it without guessing.
+
+Most puzzles take under a second to make, and the slowest of 1,200 long standard ones took 10 seconds. The slowest of 1,000 long gentle ones took about a second. With `--yesterday`, a run makes two puzzles.
+
+Nothing is remembered between runs, so a puzzle or a pattern may come round again.
+
+## Numbers and yesterday's answer
+
+A key that's made later needs the same level, ride and number, which are all in the caption under the title. A caption that doesn't say `gentle` is a standard puzzle's. One number gives unrelated puzzles at the two levels.
 
 Yesterday's heading names only the number. The answer is only the one that readers want if that day's puzzle had today's level and ride. Otherwise, print that day's key.
 
-In the answer's text, `#` is a block, and the top row and left column, which only hold totals, are left out. A puzzle gives away no digit, so a `--yesterday` that would show today's own answer is refused: the exit code is 2, and nothing is saved or printed. Without `--seed`, another number is drawn instead. Numbers needn't be dates, and any other is allowed, even a later one, or one whose blocks are the same as today's.
-
-A FILE may be a pipe. Given as `/dev/fd/N`, it may be an open pipe or an open file that's still empty, whether or not that file has a name. With `/dev/stdout`, the picture is printed in place of the text, so `--steps` is refused with a picture on standard output, by any name: the exit code is 2, and nothing is saved or printed. If `--svg` and `--key` lead to one place, by any spelling or link, that's refused in the same way. `/dev/tty` doesn't count as a name for standard output.
-
-The two pictures are saved together or not at all. If either file can't be saved, the message names it, both files have the bytes that they had, nothing new is left behind, and nothing is printed or sent to a pipe.
-
-If one file was already replaced, it's put back. Putting a file back may itself fail, as when the disk is full or the old file can't be read. A message then says `couldn't undo the save of` that file, and the two pictures may not match.
-
-Nor is saving together promised if a pipe itself fails, if the program is killed, or if the power or the disk fails midway. Each file is then whole, old or new, so the two may not match, and a hidden draft may be left beside them. Running the command again with the same `--seed` gives a matching pair. Two runs that save to the same files at the same moment don't take turns.
-
-The exit code is 2 for a wrong option, and 1 if a picture can't be saved or the text can't be printed. The text comes last, so if standard output is full, closed or a pipe that nobody reads, the new pictures stay. After the reason for any failure, there's a line for each picture that stays saved or was sent, the puzzle first:
-
-    cross-sums: "standard output": the disk is full
-    cross-sums: "p.svg" was saved
-    cross-sums: "k.svg" was saved
-
-In the text, `17\ 5` is a corner with a total of 17 down and 5 across. Most puzzles take under a second to make, and the slowest of 1,200 long standard ones took 10 seconds. The slowest of 1,000 long gentle ones took about a second. With `--yesterday`, a run makes two puzzles.
+A puzzle gives away no digit, so a `--yesterday` that would show today's own answer is refused: the exit code is 2, and nothing is saved or printed. Without `--seed`, another number is drawn for today instead. Numbers needn't be dates, and any other is allowed, even a later one, or one whose blocks are the same as today's.
 
 ## Steps in ink
 
@@ -63,11 +106,35 @@ The last line is `Solved in ink.` A standard puzzle nearly always runs out of st
 
 A gentle puzzle is finished by steps alone, and at least three cells are on offer as the first. Its time is counted from its steps: each takes 9 seconds, plus 3 for each combination left in its two runs just before it. The sum is within 15% of the ride.
 
+## The fine points of saving
+
+### Where a picture can go
+
+A FILE may be a pipe. Given as `/dev/fd/N`, it may be an open pipe or an open file that's still empty, whether or not that file has a name.
+
+The text is printed even when pictures are saved. But with `/dev/stdout`, the picture is printed in place of the text, so `--steps` is refused with a picture on standard output, by any name: the exit code is 2, and nothing is saved or printed. `/dev/tty` doesn't count as a name for standard output.
+
+If `--svg` and `--key` lead to one place, by any spelling or link, that's refused in the same way.
+
+### When something fails
+
+The two pictures are saved together or not at all. If either file can't be saved, the message names it, both files have the bytes that they had, nothing new is left behind, and nothing is printed or sent to a pipe.
+
+If one file was already replaced, it's put back. Putting a file back may itself fail, as when the disk is full or the old file can't be read. A message then says `couldn't undo the save of` that file, and the two pictures may not match.
+
+Nor is saving together promised if a pipe itself fails, if the program is killed, or if the power or the disk fails midway. Each file is then whole, old or new, so the two may not match, and a hidden draft may be left beside them. Running the command again with the same `--seed` gives a matching pair. Two runs that save to the same files at the same moment don't take turns.
+
+The text comes last, so if standard output is full, closed or a pipe that nobody reads, the new pictures stay. After the reason for any failure, there's a line for each picture that stays saved or was sent, the puzzle first:
+
+    cross-sums: "standard output": the disk is full
+    cross-sums: "p.svg" was saved
+    cross-sums: "k.svg" was saved
+
 ## What's proved
 
 The proofs are about what the program works out. Reading the options, writing the text, drawing the pictures and saving them are only tested. No proof says that the program finishes, or that it can't crash.
 
-A *run* is a line of white cells, across or down, and a *filling* is a digit in every white cell.
+A *filling* is a digit in every white cell.
 
 Every puzzle goes through a complete check before it's printed (`Puzzle.of` in src/puzzle.stet). It's proved that a puzzle which passes has all of these:
 
@@ -113,16 +180,17 @@ The maker (`make` in src/maker.stet) checks each puzzle as it goes, and throws a
 
 ## What's only tested
 
+Tests check each of the following, and no proof does. `stet test --scripts` runs them all.
+
 - That the text and the pictures show the board under the right caption, and that the key shows the answer and the puzzle doesn't. test/read_back.py reads all three back, for six puzzles of each level and ride, and solves them with code of its own.
 - That the text and the puzzle's picture show yesterday's rows, and that the rest of them and the key stay as they are. test/read_back.py compares them with that number's key and with a run without `--yesterday`, and test/examples.sh has the owner's examples.
 - That the key circles the place to start, tints its runs and words the reasons rightly, and that no place is easier.
 - That the steps come in the right order, begin at the circled cell and only stop when none is on offer, that their seconds are counted rightly, and that the printed lines say what the steps hold. They're compared with a plain version (src/plain_pen.tests), with test/read_back.py's own, and with the owner's examples (test/examples.sh).
 - That the reader with a pencil does nothing but those looks, so that no guess is needed, and that it counts its seconds rightly. It's compared with counts made by hand, and on all three rides with a plain version (src/plain_reader.tests).
-- The sizes, longest runs and minutes in src/ride.stet, the options, the exit codes and the saving of files. test/saving_to_each_place.py sends the pictures to files, links and pipes, and test/saving_to_nameless_files.py to open files that have no name.
-- That the pictures are saved together or not at all, and that one place for both is refused, as is `--steps` with a picture on standard output. test/saving_fails_harmlessly.py tries pairs of real places, and src/main.tests fails each change to a simulated disk in turn.
-- That a run which fails names each picture that it leaves changed. test/saving_says_what_stays.py tries pairs of real places with a standard output that fails, and src/main.tests fails each call to a simulated disk, and the undoing too.
+- That the options and the exit codes work as above, and that src/ride.stet has the right sizes, longest runs and minutes. The tests in src/command/ run the command on a simulated machine, test/options.sh tries the options' extremes, and test/examples.sh compares whole outputs with the owner's examples.
+- That a picture arrives where it's sent. test/saving_to_each_place.py sends the pictures to files, links and pipes, test/saving_to_nameless_files.py to open files that have no name, and test/saving_from_a_shell.sh through a shell's redirections.
+- That the pictures are saved together or not at all, and that one place for both is refused, as is `--steps` with a picture on standard output. test/saving_fails_harmlessly.py tries pairs of real places, and src/command/faults.tests fails each change to a simulated disk in turn.
+- That a run which fails names each picture that it leaves changed. test/saving_says_what_stays.py tries pairs of real places with a standard output that fails, and src/command/faults.tests fails each call to a simulated disk, and the undoing too.
 - That a number keeps its puzzle. test/numbers.sh notices if any of 75 standard puzzles changes, or any of 300 gentle ones.
 - That the maker's changes of digits and blocks are near the ambiguity. In a gentle puzzle, they're near any of the cells that steps in ink leave empty.
 - That the maker finishes. It starts again until it has a puzzle, with no limit.
-
-The estimated times haven't been compared with real people.
