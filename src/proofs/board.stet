@@ -13,10 +13,7 @@ proof fn solving_is_fitting(board: Board, grid: Grid, given: [Clue], filling: Fi
   }
 
   if clues.fits(grid, given, filling) {
-    prove every cell in 0..filling.size { meets_corner(board, filling, cell) } by {
-      prove are_given(totals_at(board, cell), cell, grid, given)
-      prove totals_at(board, cell).toward(:down) == totals_at(board, cell).down
-    }
+    prove every cell in 0..filling.size { meets_corner(board, filling, cell) }
   }
 }
 

@@ -50,7 +50,6 @@ proof fn steps_are_right(steps: [Step], grid: Grid, given: [Clue], filling: [Dig
 
     steps_are_right(done, grid, given, filling)
     runs_are_filled(grid, given, filling)
-    prove step.follows(grid, given, done)
     prove every clue in given {
       if clue.run.cells.has(step.cell) and step.across.is_of(clue, done) {
         step.across.leaves.has(filling[step.cell])
@@ -65,6 +64,7 @@ proof fn steps_are_right(steps: [Step], grid: Grid, given: [Clue], filling: [Dig
         step.down.leaves.has(filling[step.cell])
       }
     } by {
+      // The reason is the same as for the run across.
       leaves_the_right_digit(step.down, clue, done, filling, step.cell)
     }
   }
