@@ -19,6 +19,7 @@ None.
 - With `--steps`, a picture on standard output is refused, whatever else is wrong with the two places.
 - A `--yesterday` whose answer is today's is refused even under another number, and wherever the pictures go.
 - A picture replaces any file of that name. Two hard links to one file count as one place, and so does `/dev/null` given twice.
+- A picture that's given the name of standard output's own file replaces that file. The text is then still printed, to the old one.
 - A file that's put back is a copy. It has its old bytes and permissions, but a new time, and is parted from any hard links.
 - A file is saved before a picture is sent to a pipe or standard output, so before a named pipe's reader is waited for. If both pictures go to pipes, the puzzle is first.
 - A picture that was sent is reported as "saved" too, even to a terminal or `/dev/null`.

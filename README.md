@@ -72,7 +72,9 @@ The exit code is 0 if all went well, 2 for a wrong option, and 1 if a picture ca
 
 ## How far you can trust it
 
-It's proved that every puzzle has exactly one answer, that the answer keeps the game's rules, and that every step in ink writes the answer's digit. Reading the options, writing the text, drawing the pictures and saving them are only tested. So is the promise that a number keeps its puzzle after an update. The minutes are estimates, and haven't been compared with real people.
+Every puzzle is checked before it's printed. It's proved that one which passes has exactly one answer, and that this answer keeps the game's rules. It's also proved that every step in ink writes the answer's digit.
+
+Reading the options, writing the text, drawing the pictures and saving them are only tested. So is the promise that a number keeps its puzzle after an update. The minutes are estimates, and haven't been compared with real people.
 
 The last three sections, from [What's proved](#whats-proved) on, go through each of these.
 
